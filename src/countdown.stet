@@ -1,4 +1,89 @@
-// The count, and how it moves as time passes.
-import ./units { Mark }
+// The count, and how it moves as time passes. Nothing here ticks: the count at any instant is
+// worked out from where it last stood, so it can't drift, and it runs on while the server is down.
+import server/store
+import ./units { Instant, Length, Mark }
 
-pub data Countdown { count: Mark }
+pub const max_holds = 100
+
+// A planned hold. The count stops when it reaches `at`, and goes on by itself after `length`.
+pub data Hold { at: Mark, length: Length }
+
+// The count stands at `count` until the instant `resumes`, and runs from then on.
+data Stop { count: Int, resumes: Int }
+
+pub type Countdown {
+  count: Int,
+  resumes: Int?,  // This is none in a hold that lasts until the director ends it.
+
+  // Holds that the count has passed are kept, since they apply again after a return to a milestone.
+  holds: List<Hold> = [],
+} where holds.size <= max_holds and every i in 1..holds.size { holds[i - 1].at < holds[i].at }
+
+pub Countdown is store.Row
+
+// The count starts in a hold, so that the director can plan before it runs.
+pub fn Countdown.new(count: Mark) -> Countdown { Countdown { count, resumes: none } }
+
+// Returns the last stop that the count has come to by `now`, if it starts from `first`.
+fn last_stop(first: Stop, holds: [Hold], now: Instant) -> Stop {
+  var stop = first
+  for hold in holds {
+    if hold.at <= stop.count { continue }
+    arrives = stop.resumes + hold.at - stop.count
+    if arrives > now { break }
+    stop = Stop { count: hold.at, resumes: arrives + hold.length }
+  }
+
+  stop
+}
+
+// Where the count stands at one instant.
+data Position {
+  count: Int,
+  resumes: Int?,  // While the count runs, this is the instant itself.
+}
+
+fn Countdown.position(self, now: Instant) -> Position {
+  resumes = @resumes else return Position { count: @count, resumes: none }
+  stop = last_stop(Stop { count: @count, resumes }, @holds, now)
+  Position { count: stop.count + max(now - stop.resumes, 0), resumes: max(stop.resumes, now) }
+}
+
+// How long the count takes from `count` to liftoff, with the planned holds that are still ahead.
+fn time_to_liftoff(count: Int, holds: [Hold]) -> Int {
+  holds.sum(hold => if hold.at > count { hold.length } else { 0 }) - count
+}
+
+pub type ChangeKind = hold | resume | liftoff
+pub data Change { kind: ChangeKind, at: Int }
+
+pub data Reading {
+  count: Int,
+  is_running: Bool,
+  next_change: Change?,   // There's none after liftoff, or in a hold with no set end.
+  liftoff: Int,           // In a hold with no set end, this is the same as `earliest_liftoff`.
+  earliest_liftoff: Int,  // When liftoff would be if the current hold ended now.
+}
+
+pub fn Countdown.read(self, now: Instant) -> Reading {
+  position = @position(now)
+  remaining = time_to_liftoff(position.count, @holds)
+  Reading {
+    count: position.count,
+    is_running: position.resumes == now,
+    next_change: next_change(position, @holds, now),
+    liftoff: (position.resumes else now) + remaining,
+    earliest_liftoff: now + remaining,
+  }
+}
+
+fn next_change(position: Position, holds: [Hold], now: Instant) -> Change? {
+  resumes = try position.resumes
+  if resumes > now { return Change { kind: :resume, at: resumes } }
+  if position.count >= 0 { return none }
+  if holds.first_where(hold => hold.at > position.count) is some(hold) {
+    return Change { kind: :hold, at: now + hold.at - position.count }
+  }
+
+  Change { kind: :liftoff, at: now - position.count }
+}

@@ -1,4 +1,7 @@
 // Reads requests and writes replies. README.md describes both.
+import ./countdown { Reading }
+import ./notation { format_count, format_instant }
+import ./units { Instant }
 
 // Every reply fits in this many bytes, and a request has to be padded to as many. So a request
 // with a forged sender can't make the server send its victim more than the forger sent.
@@ -33,3 +36,15 @@ pub fn parse_request(datagram: [u8]) -> Request? {
 pub fn ok_reply(tag: Tag, fields: Str) -> Text { "ok {tag} {fields}\n" }
 
 pub fn error_reply(tag: Tag, problem: Problem) -> Text { "error {tag} {problem.name}\n" }
+
+pub fn format_sample(now: Instant, reading: Reading) -> Text {
+  next = reading.next_change.map(change => "{change.kind.name}@{format_instant(change.at)}")
+  fields: List<Text> = [
+    "time={format_instant(now)}",
+    "count={format_count(reading.count)}",
+    "state={if reading.is_running { "running" } else { "holding" }}",
+    "next={next else "none"}",
+    "liftoff={format_instant(reading.liftoff)}",
+  ]
+  fields.join(" ")
+}

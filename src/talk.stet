@@ -1,7 +1,6 @@
 // Receives datagrams and answers them.
 import net
 import tasks
-import ./notation { format_count, format_instant }
 import ./protocol { Problem, Request }
 import ./state { database }
 import ./units { Instant }
@@ -47,7 +46,7 @@ fn answer(request: Request) -> Text fails Problem {
       if not request.arguments.is_empty() { fail :malformed }
       now = Instant.of(Clock.now().ms()) else panic("the clock is outside the years 1970 to 8999")
       countdown = database.state().countdown_at(now) else fail :not_started
-      "time={format_instant(now)} count={format_count(countdown.count)}"
+      protocol.format_sample(now, countdown.read(now))
     }
   }
 }

@@ -12,3 +12,6 @@ pub type Instant = Int where 0 <= it <= last_instant
 
 // A count before liftoff. The count rises to 0 at liftoff, so T-00:00:10 is -10,000.
 pub type Mark = Int where -max_length <= it < 0
+
+// How long a planned hold lasts.
+pub type Length = Int where 0 < it <= max_length
