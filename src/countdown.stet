@@ -1,6 +1,7 @@
 // The count, and how it moves as time passes. Nothing here ticks: the count at any instant is
 // worked out from where it last stood, so it can't drift, and it runs on while the server is down.
 import server/store
+import ./refusal { Refusal }
 import ./units { Instant, Length, Mark }
 
 pub const max_holds = 100
@@ -86,4 +87,53 @@ fn next_change(position: Position, holds: [Hold], now: Instant) -> Change? {
   }
 
   Change { kind: :liftoff, at: now - position.count }
+}
+
+// ## The director's changes
+// Each gives a countdown that's in force from `now` on, and says nothing about earlier instants.
+
+// Holds the count until the director resumes it. This replaces any hold that's under way.
+pub fn Countdown.hold(edit self, now: Instant) fails Refusal {
+  count = @position(now).count
+  if count >= 0 { fail :lifted_off }
+  @count = count
+  @resumes = none
+}
+
+// Has the current hold end at `end`, which may cut a planned hold short or extend it.
+pub fn Countdown.resume(edit self, now: Instant, end: Instant) fails Refusal {
+  position = @position(now)
+  if position.resumes == now { fail :not_holding }
+  if end < now { fail :in_the_past }
+  @count = position.count
+  @resumes = end
+}
+
+// Returns the count to an earlier point, and holds it there until the director resumes it. This
+// is allowed after zero too, since an engine may fail to light.
+pub fn Countdown.recycle(edit self, now: Instant, to: Mark) fails Refusal {
+  if to >= @position(now).count { fail :not_earlier }
+  @count = to
+  @resumes = none
+}
+
+// Adds a planned hold, in place of any other at the same count.
+pub fn Countdown.plan_hold(edit self, now: Instant, hold: Hold) fails Refusal {
+  position = @position(now)
+  if hold.at <= position.count { fail :already_passed }
+  holds = with_hold(@holds, hold)
+  if holds.size > max_holds { fail :too_many_holds }
+  self = Countdown { count: position.count, resumes: position.resumes, holds }
+}
+
+fn with_hold(holds: [Hold], hold: Hold) -> List<Hold> {
+  holds.filter(other => other.at < hold.at) + [hold] + holds.filter(other => other.at > hold.at)
+}
+
+pub fn Countdown.cancel_hold(edit self, now: Instant, at: Mark) fails Refusal {
+  position = @position(now)
+  if not @holds.any(hold => hold.at == at) { fail :no_such_hold }
+  if at <= position.count { fail :already_passed }
+  holds = @holds.filter(hold => hold.at != at)
+  self = Countdown { count: position.count, resumes: position.resumes, holds }
 }

@@ -40,3 +40,135 @@ test "in a hold with no set end, the count stands and liftoff slips" (now: Insta
     earliest_liftoff: now + 100,
   }
 }
+
+test "a surprise hold takes the place of the rest of a planned one" {
+  var countdown = with_two_holds()
+  countdown.hold(1050)
+  expect countdown.read(9000).count == -60
+  countdown.resume(1051, 1051)
+  expect countdown.read(1052).count == -59
+}
+
+test "a return to a milestone brings back the planned holds after it" {
+  var countdown = with_two_holds()
+  countdown.recycle(2000, -61)
+  expect countdown.read(2000).liftoff == 2000 + 61 + 30 + 5
+}
+
+test "the count can be held until the last millisecond before liftoff" {
+  var countdown = with_two_holds()
+  expect countdown.hold(1135) fails :lifted_off
+  expect countdown.hold(1134) succeeds
+}
+
+test "a full plan takes no new hold, but one can be replaced" {
+  var countdown = Countdown.new(-1000)
+  for i in 1..=max_holds { countdown.plan_hold(0, Hold { at: -i, length: 1 }) }
+  expect countdown.plan_hold(0, Hold { at: -500, length: 1 }) fails :too_many_holds
+  countdown.plan_hold(0, Hold { at: -1, length: 2 })
+  expect countdown.read(0).liftoff == 1000 + max_holds + 1
+}
+
+// ## A clock that ticks
+// This model moves one millisecond at a time, and learns the future by ticking on.
+
+type Few = Int where 1 <= it <= 12
+
+type Step =
+  | wait(Few)
+  | hold
+  | resume(after: Few?)
+  | recycle(before_liftoff: Few)
+  | plan(before_liftoff: Few, length: Few)
+  | cancel(before_liftoff: Few)
+
+data Ticker {
+  now: Int,
+  count: Int,
+  hold_left: Int?,  // This is 0 while the count runs, and none until the director resumes it.
+  planned: Map<Int, Int> = Map(),
+}
+
+fn Ticker.tick(edit self) {
+  @now += 1
+  left = @hold_left else return
+  if left > 0 {
+    @hold_left = left - 1
+    return
+  }
+
+  @count += 1
+  if @planned.get(@count) is some(length) { @hold_left = length }
+}
+
+// Returns whether the step is allowed.
+fn Ticker.take_step(edit self, step: Step) -> Bool {
+  match step {
+    :wait(ticks) => for _ in 0..ticks { @tick() }
+    :hold if @count < 0 => @hold_left = none
+    :resume(after) if @hold_left != 0 => @hold_left = after else 0
+    :recycle(before) if -before < @count => {
+      @count = -before
+      @hold_left = none
+    }
+    :plan(before, length) if -before > @count => @planned[-before] = length
+    :cancel(before) if -before > @count => return @planned.swap_remove(-before) is not none
+    else => return false
+  }
+
+  true
+}
+
+fn Ticker.liftoff(take self) -> Int {
+  if @count >= 0 { return @now - @count }
+  if @hold_left is none { @hold_left = 0 }
+  while @count < 0 { @tick() }
+  @now
+}
+
+fn Ticker.next_change(take self) -> Change? {
+  if @hold_left is none or @count >= 0 { return none }
+  was_running = @hold_left == 0
+  while (@hold_left == 0) == was_running and @count < 0 { @tick() }
+  Change {
+    kind: if not was_running { :resume } else if @count < 0 { :hold } else { :liftoff },
+    at: @now,
+  }
+}
+
+fn Countdown.take_step(edit self, now: Instant, step: Step) -> Bool {
+  {
+    match step {
+      :wait(_) => {}
+      :hold => @hold(now)
+      :resume(after) => @resume(now, now + (after else 0))
+      :recycle(before) => @recycle(now, -before)
+      :plan(before, length) => @plan_hold(now, Hold { at: -before, length })
+      :cancel(before) => @cancel_hold(now, -before)
+    }
+  } catch _ {
+    return false
+  }
+
+  true
+}
+
+test "the countdown agrees with a clock that ticks" (steps: List<Step>) {
+  var countdown = Countdown.new(-12), ticker = Ticker { now: 0, count: -12, hold_left: none }
+  for step in steps {
+    expect countdown.take_step(ticker.now, step) == ticker.take_step(step)
+
+    var later = copy ticker
+    for _ in 0..30 {
+      expect countdown.read(later.now) == Reading {
+        count: later.count,
+        is_running: later.hold_left == 0,
+        next_change: later.next_change(),
+        liftoff: later.liftoff(),
+        earliest_liftoff: Ticker { ..later, hold_left: 0 }.liftoff(),
+      }
+
+      later.tick()
+    }
+  }
+}
