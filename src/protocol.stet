@@ -1,7 +1,7 @@
 // Reads requests and writes replies. README.md describes both.
-import ./countdown { Reading }
-import ./notation { format_count, format_instant }
-import ./units { Instant }
+import ./launch { Sample }
+import ./notation { format_count, format_instant, format_length }
+import ./windows { Margin }
 
 // Every reply fits in this many bytes, and a request has to be padded to as many. So a request
 // with a forged sender can't make the server send its victim more than the forger sent.
@@ -37,14 +37,33 @@ pub fn ok_reply(tag: Tag, fields: Str) -> Text { "ok {tag} {fields}\n" }
 
 pub fn error_reply(tag: Tag, problem: Problem) -> Text { "error {tag} {problem.name}\n" }
 
-pub fn format_sample(now: Instant, reading: Reading) -> Text {
+pub fn format_sample(sample: Sample) -> Text {
+  Sample { time, reading, outlook } = sample
   next = reading.next_change.map(change => "{change.kind.name}@{format_instant(change.at)}")
   fields: List<Text> = [
-    "time={format_instant(now)}",
+    "time={format_instant(time)}",
     "count={format_count(reading.count)}",
     "state={if reading.is_running { "running" } else { "holding" }}",
     "next={next else "none"}",
     "liftoff={format_instant(reading.liftoff)}",
+    "in_window={yes_or_no(outlook.is_in_window)}",
+    "can_meet={yes_or_no(outlook.can_meet)}",
+    format_margin(outlook.margin),
   ]
   fields.join(" ")
+}
+
+fn format_margin(known: Margin?) -> Text {
+  margin = known else return "window=none hold_min=none hold_max=none hold_last=none"
+  fields: List<Text> = [
+    "window={format_instant(margin.window.opens)}/{format_instant(margin.window.closes)}",
+    "hold_min={format_length(margin.hold_min)}",
+    "hold_max={format_length(margin.hold_max)}",
+    "hold_last={format_length(margin.hold_last)}",
+  ]
+  fields.join(" ")
+}
+
+fn yes_or_no(flag: Bool) -> Str {
+  if flag { "yes" } else { "no" }
 }

@@ -1,12 +1,12 @@
 // What the server saves, and the rules that every change to it has to follow.
 import server/saved_state
 import server/store
-import ./countdown { Countdown }
+import ./launch { Launch }
 import ./units { Instant }
 
 pub type State {
   // Each row is in force from its key until the next row's.
-  history: store.Table<Instant, Countdown> = store.Table(),
+  history: store.Table<Instant, Launch> = store.Table(),
 }
 
 pub State is store.Tables
@@ -21,7 +21,7 @@ pub State is saved_state.Stored {
 }
 
 // Returns none if the count hadn't been started by then.
-pub fn State.countdown_at(self, instant: Instant) -> Countdown? {
+pub fn State.launch_at(self, instant: Instant) -> Launch? {
   var earlier = @history.all().through(instant).reversed()
   (try earlier.next()).value()
 }

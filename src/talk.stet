@@ -45,8 +45,8 @@ fn answer(request: Request) -> Text fails Problem {
     :sample => {
       if not request.arguments.is_empty() { fail :malformed }
       now = Instant.of(Clock.now().ms()) else panic("the clock is outside the years 1970 to 8999")
-      countdown = database.state().countdown_at(now) else fail :not_started
-      protocol.format_sample(now, countdown.read(now))
+      launch = database.state().launch_at(now) else fail :not_started
+      protocol.format_sample(launch.sample(now))
     }
   }
 }

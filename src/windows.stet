@@ -1,0 +1,46 @@
+// The launch windows, and whether the countdown can meet one.
+import ./countdown { Reading }
+import ./units { Instant }
+
+// Both ends are included, so a window may be a single instant.
+pub data Window { opens: Instant, closes: Instant } where opens <= closes
+
+pub type Windows = List<Window> where every i in 1..it.size { it[i - 1].closes < it[i].opens }
+
+// How much longer the current hold can last. While the count runs, it's about a hold called now.
+pub data Margin {
+  window: Window,  // The window that the count is aimed at.
+  hold_min: Int,   // Any shorter, and liftoff is before that window.
+  hold_max: Int,   // Any longer, and liftoff is after it.
+  hold_last: Int,  // Any longer, and liftoff is after every window.
+}
+
+pub data Outlook {
+  is_in_window: Bool,  // Whether the projected liftoff is in a window.
+  can_meet: Bool,      // Whether it could be, if the current hold were longer or shorter.
+  margin: Margin?,     // There's none if no window can be met, or after liftoff.
+}
+
+pub fn assess(windows: Windows, reading: Reading) -> Outlook {
+  is_in_window = windows.any(window => window.opens <= reading.liftoff <= window.closes)
+  if reading.count >= 0 {
+    return Outlook { is_in_window, can_meet: is_in_window, margin: none }
+  }
+
+  margin = find_margin(windows, reading)
+  Outlook { is_in_window, can_meet: margin is not none, margin }
+}
+
+// Aims at the window that the projected liftoff is in, or else the next. If liftoff is after them
+// all, a shorter hold may still meet the last.
+fn find_margin(windows: Windows, reading: Reading) -> Margin? {
+  last = try windows.last()
+  if last.closes < reading.earliest_liftoff { return none }
+  window = windows.first_where(each => reading.liftoff <= each.closes) else last
+  Margin {
+    window,
+    hold_min: max(window.opens - reading.earliest_liftoff, 0),
+    hold_max: window.closes - reading.earliest_liftoff,
+    hold_last: last.closes - reading.earliest_liftoff,
+  }
+}
