@@ -1,9 +1,12 @@
 // Why an order wasn't carried out. The director is told the case's name.
 pub type Refusal =
-  | lifted_off      // The count has reached zero, so it can't hold.
-  | not_holding     // There's no hold to end.
-  | in_the_past     // The hold would end before now.
-  | already_passed  // The count has already reached that point.
-  | no_such_hold    // No hold is planned at that count.
-  | too_many_holds  // No more holds can be planned.
-  | not_earlier     // The milestone isn't behind the count.
+  | not_started        // There's no count yet.
+  | already_started    // There's a count already.
+  | no_such_milestone  // No milestone has that name.
+  | lifted_off         // The count has reached zero, so it can't hold.
+  | not_holding        // There's no hold to end.
+  | in_the_past        // The hold would end before now.
+  | already_passed     // The count has already reached that point.
+  | no_such_hold       // No hold is planned at that count.
+  | too_many_holds     // No more holds can be planned.
+  | not_earlier        // The milestone isn't behind the count.

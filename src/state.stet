@@ -1,12 +1,16 @@
 // What the server saves, and the rules that every change to it has to follow.
 import server/saved_state
 import server/store
+import ./countdown { Countdown }
 import ./launch { Launch }
-import ./units { Instant }
+import ./orders { Command, Name }
+import ./refusal { Refusal }
+import ./units { Instant, Mark }
 
 pub type State {
   // Each row is in force from its key until the next row's.
   history: store.Table<Instant, Launch> = store.Table(),
+  milestones: store.Table<Name, Mark> = store.Table(),
 }
 
 pub State is store.Tables
@@ -24,4 +28,31 @@ pub State is saved_state.Stored {
 pub fn State.launch_at(self, instant: Instant) -> Launch? {
   var earlier = @history.all().through(instant).reversed()
   (try earlier.next()).value()
+}
+
+// A command that's refused changes nothing.
+fn State.carry_out(edit self, command: Command, now: Instant) fails Refusal {
+  match command {
+    :milestone(name, mark) => @milestones.put(name, mark)
+    :start(mark) => {
+      if @history.size() > 0 { fail :already_started }
+      @history.insert(now, Launch { countdown: Countdown.new(mark) })
+    }
+    :windows(windows) => @amend(now, launch => { launch.windows = windows })
+    :plan(hold) => @amend(now, launch => launch.countdown.plan_hold(now, hold))
+    :cancel(mark) => @amend(now, launch => launch.countdown.cancel_hold(now, mark))
+    :hold => @amend(now, launch => launch.countdown.hold(now))
+    :resume(end) => @amend(now, launch => launch.countdown.resume(now, end else now))
+    :recycle(name) => {
+      mark = @milestones.get(name) else fail :no_such_milestone
+      @amend(now, launch => launch.countdown.recycle(now, mark))
+    }
+  }
+}
+
+// Adds an edited copy of the launch to the history, in force from `now`.
+fn State.amend(edit self, now: Instant, make_edit: fn(edit Launch) fails Refusal) fails Refusal {
+  var launch = @launch_at(now) else fail :not_started
+  make_edit(edit launch)
+  @history.insert(now, launch)
 }

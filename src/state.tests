@@ -1,6 +1,3 @@
-import ./countdown { Countdown }
-import ./units { Mark }
-
 fn held_at(count: Mark) -> Launch { Launch { countdown: Countdown.new(count) } }
 
 test "an instant gets the latest row that isn't after it" {
@@ -10,4 +7,27 @@ test "an instant gets the latest row that isn't after it" {
   expect state.launch_at(9) is none
   expect state.launch_at(each(10, 19)) == held_at(-1)
   expect state.launch_at(20) == held_at(-2)
+}
+
+test "only a milestone can come before the start, and there's only one start" {
+  var state = State {}
+  expect state.carry_out(:hold, 1) fails :not_started
+  state.carry_out(:milestone("fueling", -500), 2)
+  state.carry_out(:start(-100), 3)
+  expect state.carry_out(:start(-50), 4) fails :already_started
+  expect state.launch_at(4) == held_at(-100)
+}
+
+test "a return to a milestone leaves earlier instants as they were" {
+  var state = State {}
+  state.carry_out(:start(-100), 1)
+  state.carry_out(:milestone("fueling", -90), 2)
+  expect state.carry_out(:recycle("fueling"), 3) fails :not_earlier
+  state.carry_out(:resume(none), 10)
+  expect state.carry_out(:recycle("fuelling"), 49) fails :no_such_milestone
+  state.carry_out(:recycle("fueling"), 50)
+
+  for (instant, count) in [(10, -100), (49, -61), (50, -90), (999, -90)] {
+    expect state.launch_at(instant)?.sample(instant).reading.count == count
+  }
 }

@@ -1,0 +1,48 @@
+// What the director can ask for.
+import ./countdown { Hold }
+import ./notation { parse_instant, parse_length, parse_mark }
+import ./units { Instant, Mark }
+import ./windows { Window, Windows }
+
+// A milestone's name.
+pub type Name = Text where 1 <= it.size <= 64
+
+pub type Command =
+  | start(Mark)
+  | milestone(Name, Mark)
+  | windows(Windows)
+  | plan(Hold)
+  | cancel(Mark)
+  | hold
+  | resume(end: Instant?)
+  | recycle(Name)
+
+pub fn parse_command(words: [Text]) -> Command? {
+  match words {
+    ["start", count] => :start(try parse_mark(count))
+    ["milestone", name, count] => :milestone(try Name.of(name), try parse_mark(count))
+    ["windows", ..] => :windows(try parse_windows(words[1..]))
+    ["plan", count, length] =>
+      :plan(Hold { at: try parse_mark(count), length: try parse_length(length) })
+    ["cancel", count] => :cancel(try parse_mark(count))
+    ["hold"] => :hold
+    ["resume"] => :resume(none)
+    ["resume", end] => :resume(try parse_instant(end))
+    ["recycle", name] => :recycle(try Name.of(name))
+    else => none
+  }
+}
+
+// Reads words of the form OPENS/CLOSES. They may come in any order, but mustn't overlap.
+fn parse_windows(words: [Text]) -> Windows? {
+  var windows = List<Window>()
+  for word in words {
+    (first, second) = word.cut('/')
+    opens = try parse_instant(first)
+    closes = try parse_instant(try second)
+    if closes < opens { return none }
+    windows.push(Window { opens, closes })
+  }
+
+  Windows.of(windows.sorted_by(window => window.opens))
+}

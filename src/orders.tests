@@ -1,0 +1,30 @@
+fn parse(text: Str) -> Command? { parse_command(text.words().map(word => Text(word))) }
+
+test parse {
+  "start T-00:00:02"            => :start(-2000)
+  "milestone arm T-00:00:01"    => :milestone("arm", -1000)
+  "plan T-00:00:02 00:00:03"    => :plan(Hold { at: -2000, length: 3000 })
+  "plan T-00:00:02 00:00:00"    => none
+  "cancel T-00:00:02"           => :cancel(-2000)
+  "hold"                        => :hold
+  "hold 00:00:05"               => none
+  "resume"                      => :resume(none)
+  "resume 1970-01-01T00:00:04Z" => :resume(4000)
+  "resume soon"                 => none
+  "recycle arm"                 => :recycle("arm")
+  "windows"                     => :windows([])
+  ""                            => none
+}
+
+fn window(opens: Int, closes: Int) -> Text {
+  "{notation.format_instant(opens)}/{notation.format_instant(closes)}"
+}
+
+test "windows are sorted, and can't overlap or end before they begin" {
+  expect parse("windows {window(5, 5)} {window(1, 4)}")
+    == :windows([Window { opens: 1, closes: 4 }, Window { opens: 5, closes: 5 }])
+  expect parse("windows {window(4, 5)} {window(1, 4)}") is none
+  expect parse("windows {window(1, 9)} {window(3, 4)}") is none
+  expect parse("windows {window(2, 1)}") is none
+  expect parse("windows 1970-01-01T00:00:04Z") is none
+}
