@@ -10,6 +10,7 @@ import server/config
 import server/saved_state
 import ./state { database }
 import ./talk
+import ./timekeeper { Time }
 
 data Options is cli.Cli {
   listen: net.Address,  // where displays and the director send their requests
@@ -37,6 +38,8 @@ fn main() {
   _serving = serving.begin()
   data: Path = options.data?.path() else "data"
   with saved_state.Store = database.open_in(data, saved_state.Options {}) {
-    database.upkeep().run(() => serve_until_stopped(options.listen))
+    with Time = timekeeper.start() {
+      database.upkeep().run(() => serve_until_stopped(options.listen))
+    }
   }
 }

@@ -11,7 +11,7 @@ pub const max_request_size = 8192
 // The client chooses this, and the reply repeats it.
 pub type Tag = Text where 1 <= it.size <= 32 and it.bytes.all(byte => '!' <= byte <= '~')
 
-pub type Verb = sample
+pub type Verb = sample | status
 
 pub data Request { verb: Verb, tag: Tag, arguments: List<Text> }
 
@@ -19,6 +19,7 @@ pub data Request { verb: Verb, tag: Tag, arguments: List<Text> }
 pub type Problem =
   | short        // The request wasn't padded.
   | malformed    // Its arguments can't be read.
+  | unavailable  // The disk has failed.
   | not_started  // There was no count at that instant.
 
 // Returns none for a datagram that isn't a request, which gets no reply. No reply is a request, so
@@ -62,6 +63,10 @@ fn format_margin(known: Margin?) -> Text {
     "hold_last={format_length(margin.hold_last)}",
   ]
   fields.join(" ")
+}
+
+pub fn format_clock(is_off: Bool) -> Str {
+  if is_off { "clock=off" } else { "clock=ok" }
 }
 
 fn yes_or_no(flag: Bool) -> Str {

@@ -11,6 +11,9 @@ pub type State {
   // Each row is in force from its key until the next row's.
   history: store.Table<Instant, Launch> = store.Table(),
   milestones: store.Table<Name, Mark> = store.Table(),
+
+  // Nobody has been told about a later instant, so the next run's clock starts no earlier.
+  pub readonly reserved_through: Instant = 0,
 }
 
 pub State is store.Tables
@@ -21,7 +24,15 @@ pub State is saved_state.Stored {
   fn rules(before: State, after: State, edit tx: saved_state.Tx) {
     history_is_fixed = after.history.all_old_rows(before.history, _ => false)
     tx.guard_rule("a row of the history is never changed or removed", history_is_fixed)
+    tx.guard_rule(
+      "a reservation is never taken back",
+      after.reserved_through >= before.reserved_through,
+    )
   }
+}
+
+pub fn State.reserve(edit self, through: Instant) {
+  @reserved_through = max(@reserved_through, through)
 }
 
 // Returns none if the count hadn't been started by then.

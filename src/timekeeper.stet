@@ -1,0 +1,68 @@
+// Keeps the past from changing. An instant is *settled* once the disk holds every change up to it,
+// and a reservation that keeps any later run's changes after it. Only settled instants are told.
+//
+// All of this relies on requests being handled one at a time.
+import tasks
+import server/rules
+import ./range_clock { RangeClock }
+import ./state { database, State }
+import ./units { Instant }
+
+// A longer reservation would save less often, but make a restart wait longer.
+const reservation_ms = 1000
+
+pub shared port Time = Timekeeper { read, read_new, is_settled, set_settled }
+
+pub type Timekeeper { clock: RangeClock, settled_through: Instant? = none }
+
+fn Timekeeper.read(edit self, steady: MonotonicTime) -> Instant { @clock.read(steady) }
+
+fn Timekeeper.read_new(edit self, steady: MonotonicTime) -> Instant { @clock.read_new(steady) }
+
+fn Timekeeper.is_settled(self, instant: Instant) -> Bool {
+  @settled_through is some(through) and instant <= through
+}
+
+fn Timekeeper.set_settled(edit self, through: Instant?) { @settled_through = through }
+
+pub fn start() -> Timekeeper {
+  reserved = database.state().reserved_through
+
+  // After a quick restart, wait out the last reservation, or the clock would be set ahead.
+  _ = tasks.sleep(Duration.from_ms((reserved - machine_time()).clamp(0, reservation_ms)))
+  Timekeeper { clock: RangeClock.new(machine_time(), Clock.monotonic(), reserved) }
+}
+
+fn machine_time() -> Instant {
+  Instant.of(Clock.now().ms()) else panic("the machine's clock is outside the years 1970 to 8999")
+}
+
+// Returns the present instant once it's settled. Fails if the disk does.
+pub fn now() -> Instant {
+  instant = Time.read(Clock.monotonic())
+  if not Time.is_settled(instant) {
+    save(instant, _ => {})
+  }
+
+  instant
+}
+
+// Whether the machine's clock has been reset, so that it no longer agrees with the server's.
+pub fn is_off() -> Bool {
+  range_clock.is_off(Time.read(Clock.monotonic()), Clock.now())
+}
+
+fn save<T: Copy + Owned>(instant: Instant, apply: pure fn(edit State) -> T uses nothing) -> T {
+  // A save that fails may still reach the disk. So nothing is settled until a later one succeeds,
+  // which decides whether this one counts.
+  Time.set_settled(none)
+  through: Instant = instant + reservation_ms
+  outcome = database.change(rules.no_caller(), (state, tx) => {
+    tx.allow_when_full()
+    state.reserve(through)
+    apply(edit state)
+  })
+
+  Time.set_settled(through)
+  outcome
+}
