@@ -1,13 +1,15 @@
-// countdown --listen HOST:PORT [--data DIR]
+// DIRECTOR_KEY=SECRET countdown --listen HOST:PORT [--data DIR]
 //
 // A UDP time server for a launch countdown. README.md describes its protocol.
 import cli
+import keys
 import net
 import serving
 import system
 import tasks
 import server/config
 import server/saved_state
+import ./director
 import ./state { database }
 import ./talk
 import ./timekeeper { Time }
@@ -17,12 +19,12 @@ data Options is cli.Cli {
   data: cli.File?,      // the folder that holds the history (data by default)
 }
 
-fn serve_until_stopped(address: net.Address) {
+fn serve_until_stopped(address: net.Address, key: keys.Key) {
   socket = net.listen_udp(address.host, address.port)
   Console.line("listening on {address}")
   was_told_to_stop = tasks.cancel_when(
     () => {
-      talk.serve(socket)
+      talk.serve(socket, key)
       tasks.is_canceled()
     },
     () => { _ = Signal.wait_for_term() },
@@ -35,11 +37,12 @@ fn serve_until_stopped(address: net.Address) {
 fn main() {
   system.private_file_modes()
   options = cli.read<Options>("countdown")
+  key = director.key()
   _serving = serving.begin()
   data: Path = options.data?.path() else "data"
   with saved_state.Store = database.open_in(data, saved_state.Options {}) {
     with Time = timekeeper.start() {
-      database.upkeep().run(() => serve_until_stopped(options.listen))
+      database.upkeep().run(() => serve_until_stopped(options.listen, key))
     }
   }
 }

@@ -17,7 +17,24 @@ pub type Command =
   | resume(end: Instant?)
   | recycle(Name)
 
-pub fn parse_command(words: [Text]) -> Command? {
+// An order that's held up for longer than this is no longer what the director means.
+const lifetime_ms = 5000
+
+// Orders are numbered from 1, and each number is used once, so a copy of one does nothing.
+pub data Order { number: Int, issued: Instant, command: Command }
+
+pub fn Order.is_fresh(self, now: Instant) -> Bool { @issued <= now <= @issued + lifetime_ms }
+
+pub fn parse_order(words: [Text]) -> Order? {
+  [number, issued, ..] = words else return none
+  Order {
+    number: try number.parse_digits(10),
+    issued: try parse_instant(issued),
+    command: try parse_command(words[2..]),
+  }
+}
+
+fn parse_command(words: [Text]) -> Command? {
   match words {
     ["start", count] => :start(try parse_mark(count))
     ["milestone", name, count] => :milestone(try Name.of(name), try parse_mark(count))

@@ -11,7 +11,7 @@ pub const max_request_size = 8192
 // The client chooses this, and the reply repeats it.
 pub type Tag = Text where 1 <= it.size <= 32 and it.bytes.all(byte => '!' <= byte <= '~')
 
-pub type Verb = sample | status
+pub type Verb = sample | status | order
 
 pub data Request { verb: Verb, tag: Tag, arguments: List<Text> }
 
@@ -19,6 +19,7 @@ pub data Request { verb: Verb, tag: Tag, arguments: List<Text> }
 pub type Problem =
   | short        // The request wasn't padded.
   | malformed    // Its arguments can't be read.
+  | forbidden    // It isn't signed with the director's key.
   | unavailable  // The disk has failed.
   | not_started  // There was no count at that instant.
 
@@ -36,7 +37,7 @@ pub fn parse_request(datagram: [u8]) -> Request? {
 
 pub fn ok_reply(tag: Tag, fields: Str) -> Text { "ok {tag} {fields}\n" }
 
-pub fn error_reply(tag: Tag, problem: Problem) -> Text { "error {tag} {problem.name}\n" }
+pub fn error_reply(tag: Tag, reason: Str) -> Text { "error {tag} {reason}\n" }
 
 pub fn format_sample(sample: Sample) -> Text {
   Sample { time, reading, outlook } = sample

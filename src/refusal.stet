@@ -1,5 +1,7 @@
 // Why an order wasn't carried out. The director is told the case's name.
 pub type Refusal =
+  | out_of_turn        // Its number isn't the next one.
+  | expired            // It wasn't issued in the last few seconds.
   | not_started        // There's no count yet.
   | already_started    // There's a count already.
   | no_such_milestone  // No milestone has that name.

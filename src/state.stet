@@ -3,14 +3,21 @@ import server/saved_state
 import server/store
 import ./countdown { Countdown }
 import ./launch { Launch }
-import ./orders { Command, Name }
+import ./orders { Command, Name, Order }
 import ./refusal { Refusal }
 import ./units { Instant, Mark }
+
+pub type Outcome = carried_out(at: Instant) | refused(Refusal)
+
+data Record { order: Order, outcome: Outcome }
 
 pub type State {
   // Each row is in force from its key until the next row's.
   history: store.Table<Instant, Launch> = store.Table(),
   milestones: store.Table<Name, Mark> = store.Table(),
+
+  // A refused order is kept too, or a late copy of it might be carried out after all.
+  records: store.Table<Int, Record> = store.Table(),
 
   // Nobody has been told about a later instant, so the next run's clock starts no earlier.
   pub readonly reserved_through: Instant = 0,
@@ -24,6 +31,10 @@ pub State is saved_state.Stored {
   fn rules(before: State, after: State, edit tx: saved_state.Tx) {
     history_is_fixed = after.history.all_old_rows(before.history, _ => false)
     tx.guard_rule("a row of the history is never changed or removed", history_is_fixed)
+
+    records_are_fixed = after.records.all_old_rows(before.records, _ => false)
+    tx.guard_rule("an order's outcome is final", records_are_fixed)
+
     tx.guard_rule(
       "a reservation is never taken back",
       after.reserved_through >= before.reserved_through,
@@ -39,6 +50,31 @@ pub fn State.reserve(edit self, through: Instant) {
 pub fn State.launch_at(self, instant: Instant) -> Launch? {
   var earlier = @history.all().through(instant).reversed()
   (try earlier.next()).value()
+}
+
+pub fn State.next_order(self) -> Int { @records.size() + 1 }
+
+// Returns the outcome of an order that mustn't be tried: a repeat, or one that's out of date.
+pub fn State.screen(self, order: Order, now: Instant) -> Outcome? {
+  if @records.get(order.number) is some(record) {
+    return if record.order == order { record.outcome } else { :refused(:out_of_turn) }
+  }
+
+  if order.number != @next_order() { return :refused(:out_of_turn) }
+  if order.is_fresh(now) { none } else { :refused(:expired) }
+}
+
+pub fn State.receive(edit self, order: Order, now: Instant) -> Outcome {
+  if @screen(order, now) is some(outcome) { return outcome }
+  outcome: Outcome = {
+    @carry_out(order.command, now)
+    Outcome.carried_out(now)
+  } catch refusal {
+    :refused(refusal)
+  }
+
+  @records.insert(order.number, Record { order, outcome })
+  outcome
 }
 
 // A command that's refused changes nothing.

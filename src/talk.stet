@@ -1,10 +1,13 @@
 // Receives datagrams and answers them.
 import error
+import keys
 import net
 import tasks
+import ./director
 import ./notation { format_instant }
 import ./protocol { Problem, Request }
-import ./state { database }
+import ./refusal { Refusal }
+import ./state { database, Outcome }
 import ./timekeeper
 import ./units { Instant }
 
@@ -12,12 +15,12 @@ data Datagram { sender: net.Peer, bytes: List<u8> }
 
 // Runs until it's canceled or the socket fails. Requests are handled one at a time, so that no
 // display is told the old count for an instant whose change is still being saved.
-pub fn serve(socket: net.Socket) {
+pub fn serve(socket: net.Socket, key: keys.Key) {
   tasks.workers<Datagram>(
     max_tasks: 1,
     limits: tasks.request_limits,
     () => receive(socket),
-    datagram => handle(socket, datagram),
+    datagram => handle(socket, key, datagram),
   )
 }
 
@@ -30,22 +33,26 @@ fn receive(socket: net.Socket) -> tasks.Next<Datagram> {
   }
 }
 
-fn handle(socket: net.Socket, datagram: Datagram) {
+fn handle(socket: net.Socket, key: keys.Key, datagram: Datagram) {
   request = protocol.parse_request(datagram.bytes) else return
-  reply = respond(request, datagram.bytes.size)
+  reply = respond(key, request, datagram.bytes.size)
 
   // A client whose reply is lost asks again.
   if reply.size <= datagram.bytes.size { _ = Udp.reply(socket, datagram.sender, reply) }
 }
 
-fn respond(request: Request, size: Size) -> Text {
-  if size < protocol.min_request_size { return protocol.error_reply(request.tag, :short) }
-  fields = answer(request) catch e {
+fn respond(key: keys.Key, request: Request, size: Size) -> Text {
+  if size < protocol.min_request_size {
+    return protocol.error_reply(request.tag, Problem.short.name)
+  }
+
+  fields = answer(key, request) catch e {
     match e {
-      Problem(problem) => return protocol.error_reply(request.tag, problem)
+      Problem(problem) => return protocol.error_reply(request.tag, problem.name)
+      Refusal(refusal) => return protocol.error_reply(request.tag, refusal.name)
       error.Error(failure) => {
         Log.line("can't save: {failure}")
-        return protocol.error_reply(request.tag, :unavailable)
+        return protocol.error_reply(request.tag, Problem.unavailable.name)
       }
     }
   }
@@ -53,15 +60,31 @@ fn respond(request: Request, size: Size) -> Text {
   protocol.ok_reply(request.tag, fields)
 }
 
-fn answer(request: Request) -> Text {
+fn answer(key: keys.Key, request: Request) -> Text {
   match (request.verb, request.arguments[..]) {
     (:sample, []) => {
       now = timekeeper.now()
       "{sample_at(now)} {clock_field()}"
     }
-    (:status, []) => "time={format_instant(timekeeper.now())} {clock_field()}"
+    (:status, []) => {
+      now = timekeeper.now()
+      "time={format_instant(now)} next_order={database.state().next_order()} {clock_field()}"
+    }
+    (:order, words) => match obey(director.authenticate(key, words)) {
+      :carried_out(instant) => "time={format_instant(instant)}"
+      :refused(refusal) => fail refusal
+    }
     else => fail Problem.malformed
   }
+}
+
+fn obey(signed: director.Signed) -> Outcome {
+  // Anyone can send a copy of an old order, so don't let that cost a save.
+  now = timekeeper.now()
+  if database.state().screen(signed.order, now) is some(outcome) { return outcome }
+
+  order = signed.order
+  timekeeper.change((state, instant) => state.receive(order, instant))
 }
 
 fn sample_at(instant: Instant) -> Text {

@@ -52,6 +52,14 @@ pub fn is_off() -> Bool {
   range_clock.is_off(Time.read(Clock.monotonic()), Clock.now())
 }
 
+// Saves a change, which is given an instant that nobody has been told about.
+pub fn change<T: Copy + Owned>(apply: pure fn(edit State, Instant) -> T uses nothing) -> T {
+  // Each change takes a millisecond of its own, so a burst would otherwise push the clock ahead.
+  _ = tasks.sleep(1ms)
+  instant = Time.read_new(Clock.monotonic())
+  save(instant, state => apply(edit state, instant))
+}
+
 fn save<T: Copy + Owned>(instant: Instant, apply: pure fn(edit State) -> T uses nothing) -> T {
   // A save that fails may still reach the disk. So nothing is settled until a later one succeeds,
   // which decides whether this one counts.
