@@ -1,6 +1,7 @@
 // These tests run the real main on a simulated network, disk and clock.
 import codec
 import sha256
+import tasks
 import server/scenarios {
   becomes_true, checkpoint, kill, move_clock, power_loss, run_command, send_sigterm, set_disk_fault,
   start, udp_connect_to, wait, write_bytes,
@@ -241,5 +242,133 @@ test "an order that's held up, postdated or misnumbered isn't carried out" {
 test "the server won't start without a good key" {
   scenarios.run(main, autostart: false, settings: [each("OTHER=1", "DIRECTOR_KEY=short")], () => {
     expect run_command("--listen 127.0.0.1:8090").exit_code == 2
+  })
+}
+
+// ## The past
+
+// Checks that the server still says what it told a display, to the letter.
+fn expect_unchanged(told: Str) {
+  expect "{send("historian", "at x {field(told, "time")}")} clock={field(told, "clock")}" == told
+}
+
+// Asks for a few samples, and returns those that came. A reply may be late, so any reply will do.
+fn watch(display: Str, times: Int) -> List<Text> {
+  List.filled_by(times, _ => send(display, "sample x")).filter(reply => reply.starts_with("ok"))
+}
+
+fn start_running() {
+  for command in ["start T-00:10:00", "milestone top T-00:10:00", "resume"] { _ = direct(command) }
+}
+
+test "there's no count before the start, and none is promised for the future" {
+  with_server(() => {
+    started = direct("start T-00:10:00")
+    expect send("historian", "at x {instant(started - 1)}") == "error x not_started"
+    expect field(send("historian", "at x {instant(started)}"), "count") == "T-00:10:00.000"
+    expect send("historian", "at x {instant(started + 5000)}") == "error x future"
+    expect send("historian", "at x yesterday") == "error x malformed"
+  })
+}
+
+test "the count runs on while the server is down" {
+  with_server(() => {
+    start_running()
+    before = sample()
+    power_loss()
+    wait(1m)
+    start([])
+    expect field(sample(), "liftoff") == field(before, "liftoff")
+    expect_unchanged(before)
+  })
+}
+
+type Action = hold | resume | recycle | plan | windows | pause | crash | crash_and_lose_an_hour
+type Actions = List<Action> where it.size <= 10
+
+test "whatever happens later, the past stays as it was told" (actions: Actions) {
+  with_server(() => {
+    start_running()
+    var told = List<Text>()
+    for action in actions {
+      told.push(sample())
+      match action {
+        :hold | :resume => _ = send("director", prepare(action.name))
+        :recycle => _ = send("director", prepare("recycle top"))
+        :plan => _ = send("director", prepare("plan T-00:09:58 00:00:02"))
+        :windows => _ = direct("windows {instant(0)}/{instant(checkpoint().at + 603_000)}")
+        :pause => wait(3s)
+        :crash | :crash_and_lose_an_hour => {
+          power_loss()
+          if action is :crash_and_lose_an_hour { move_clock(-1h) }
+          start([])
+        }
+      }
+    }
+
+    for each_sample in told { expect_unchanged(each_sample) }
+  })
+}
+
+// Sends an order while two displays watch. Returns its answer, and what they were told.
+fn order_while_watched(order: Str) -> (Text, List<Text>) {
+  tasks.all(
+    () => send("racing director", order),
+    () => tasks.map(["left", "right"], display => watch(display, 3)).flat_map(told => told),
+  )
+}
+
+test "displays that ask while a hold is being saved aren't told that the count ran on" {
+  with_server(() => {
+    start_running()
+    hold = prepare("hold")
+    set_disk_fault(:slow(400ms))
+    (answer, told) = simulate(only: [], () => order_while_watched(hold))
+    expect answer.starts_with("ok") and told.size == 6
+    for each_sample in told { expect_unchanged(each_sample) }
+  })
+}
+
+test "when two directors give an order at once, one is told that it's out of turn" {
+  with_server(() => {
+    start_running()
+    requests: List<Text> = [prepare("hold"), prepare("recycle top")]
+    answers = simulate(only: [], () => tasks.map_index(2, i => send("director {i}", requests[i])))
+    expect answers.count(answer => answer == "error x out_of_turn") == 1
+    expect answers.count(answer => answer.starts_with("ok")) == 1
+    expect (field(sample(), "count") == "T-00:10:00.000") == answers[1].starts_with("ok")
+  })
+}
+
+// This runs many times, with a crash, a power loss or a bad disk at each write in turn.
+test "whatever fails, a confirmed hold is kept, and no display is contradicted" {
+  with_server(() => {
+    start_running()
+    hold = prepare("hold")
+    (answer, told) = simulate(() => order_while_watched(hold))
+
+    latest = sample()
+    power_loss()
+    start([])
+    for each_sample in told + [latest] { expect_unchanged(each_sample) }
+    if answer.starts_with("ok") { expect field(latest, "state") == "holding" }
+    expect field(sample(), "state") == field(latest, "state")
+  })
+}
+
+test "an order that can't be saved isn't confirmed, and can be sent again" {
+  with_server(() => {
+    start_running()
+    hold = prepare("hold")
+    set_disk_fault(:full)
+    expect send("director", hold) == "error x unavailable"
+    expect sample() == "error x unavailable"
+
+    set_disk_fault(:ok)
+    running = sample()
+    expect field(running, "state") == "running"
+    expect send("director", hold).starts_with("ok")
+    expect field(sample(), "state") == "holding"
+    expect_unchanged(running)
   })
 }

@@ -11,7 +11,7 @@ pub const max_request_size = 8192
 // The client chooses this, and the reply repeats it.
 pub type Tag = Text where 1 <= it.size <= 32 and it.bytes.all(byte => '!' <= byte <= '~')
 
-pub type Verb = sample | status | order
+pub type Verb = sample | at | status | order
 
 pub data Request { verb: Verb, tag: Tag, arguments: List<Text> }
 
@@ -21,6 +21,7 @@ pub type Problem =
   | malformed    // Its arguments can't be read.
   | forbidden    // It isn't signed with the director's key.
   | unavailable  // The disk has failed.
+  | future       // The instant hasn't come yet, so its count may still change.
   | not_started  // There was no count at that instant.
 
 // Returns none for a datagram that isn't a request, which gets no reply. No reply is a request, so

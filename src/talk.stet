@@ -66,6 +66,11 @@ fn answer(key: keys.Key, request: Request) -> Text {
       now = timekeeper.now()
       "{sample_at(now)} {clock_field()}"
     }
+    (:at, [text]) => {
+      instant = notation.parse_instant(text) else fail Problem.malformed
+      if instant > timekeeper.now() { fail Problem.future }
+      sample_at(instant)
+    }
     (:status, []) => {
       now = timekeeper.now()
       "time={format_instant(now)} next_order={database.state().next_order()} {clock_field()}"
