@@ -8,9 +8,10 @@ import ./protocol { Problem }
 
 pub check Signed { pub order: Order }
 
+// The runtime refuses to start with a signing key that's too short.
 pub fn key() -> keys.Key {
-  if Keys.get("DIRECTOR_KEY") is some(found) and keys.has_min_size(found, 16) { return found }
-  fail config.exit_error(2, "set DIRECTOR_KEY to a secret of at least 16 bytes")
+  Keys.get_signing_key("DIRECTOR_KEY")
+    else fail config.exit_error(2, "set DIRECTOR_KEY to a secret of at least 16 bytes")
 }
 
 // The last word is the HMAC-SHA-256, in hex, of the others with one space between each.

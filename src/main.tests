@@ -6,6 +6,7 @@ import server/scenarios {
   becomes_true, checkpoint, kill, move_clock, power_loss, run_command, send_sigterm, set_disk_fault,
   start, udp_connect_to, wait, write_bytes,
 }
+import ./console/main as console
 import ./notation
 import ./protocol
 
@@ -17,6 +18,7 @@ fn with_server(scene: fn()) {
   scenarios.run(
     main,
     settings: ["--listen", "127.0.0.1:8090", "DIRECTOR_KEY={director_key}"],
+    other_programs: _ => console.main(),
     scene,
   )
 }
@@ -239,8 +241,8 @@ test "an order that's held up, postdated or misnumbered isn't carried out" {
   })
 }
 
-test "the server won't start without a good key" {
-  scenarios.run(main, autostart: false, settings: [each("OTHER=1", "DIRECTOR_KEY=short")], () => {
+test "the server won't start without a key" {
+  scenarios.run(main, autostart: false, () => {
     expect run_command("--listen 127.0.0.1:8090").exit_code == 2
   })
 }
@@ -370,5 +372,46 @@ test "an order that can't be saved isn't confirmed, and can be sent again" {
     expect send("director", hold).starts_with("ok")
     expect field(sample(), "state") == "holding"
     expect_unchanged(running)
+  })
+}
+
+// ## The console
+
+fn run_console(words: Str, key: Str = director_key) -> scenarios.CommandResult {
+  run_command("DIRECTOR_KEY='{key}' --server 127.0.0.1:8090 {words}", program: "console")
+}
+
+test "the console gives orders and shows samples" {
+  with_server(() => {
+    expect run_console("start T-00:10:00").exit_code == 0
+    expect run_console("sample", key: "").stdout.contains("count=T-00:10:00.000\nstate=holding\n")
+
+    refused = run_console("recycle nowhere")
+    expect refused.exit_code == 1 and refused.stderr.contains("no_such_milestone")
+    expect run_console("resume", key: "some other long enough key").stderr.contains("forbidden")
+    expect run_console("resume", key: "").exit_code == 2
+
+    kill()
+    expect run_console("resume").exit_code == 3
+  })
+}
+
+test "the console keeps trying an order, and says when it doesn't know the outcome" {
+  with_server(() => {
+    start_running()
+    set_disk_fault(:full)
+    expect run_console("hold").exit_code == 4
+
+    set_disk_fault(:ok)
+    expect field(sample(), "state") == "running"
+    set_disk_fault(:full)
+    (retried, _) = tasks.all(
+      () => run_console("hold"),
+      () => {
+        wait(1s)
+        set_disk_fault(:ok)
+      },
+    )
+    expect retried.exit_code == 0 and field(sample(), "state") == "holding"
   })
 }

@@ -1,0 +1,105 @@
+// Sends one request to a countdown server, and prints the answer. An order is numbered, dated and
+// signed with DIRECTOR_KEY, and is sent again until it's answered.
+import cli
+import codec
+import io
+import net
+import settings
+import tasks
+import ../protocol
+
+// Together these stay within the time for which an order is good.
+const max_attempts = 10
+const attempt_time = 400ms
+
+// Sends a request or an order to a countdown server.
+data Options {
+  server: settings.Peer,  // where the server listens
+  words: Words,           // sample, at TIME, status, or an order such as hold
+}
+
+type Words = List<Text> where it.size > 0
+
+Options is cli.Cli { words as "WORD" }
+
+table Failure | exit_code: u8 | message: Literal {
+  no_key      | 2             | "set DIRECTOR_KEY to the server's secret"
+  too_long    | 2             | "that doesn't fit in one request"
+  no_server   | 3             | "the server is unreachable or unavailable, so nothing was done"
+  unsure      | 4             | "the order got no answer, and may or may not have been carried out"
+}
+
+type Answer = ok(fields: Text) | error(reason: Text)
+
+fn parse_answer(datagram: [u8], tag: Str) -> Answer? {
+  text = (try datagram.utf8()).trim_end()
+  if text.strip_prefix("ok {tag} ") is some(fields) { return :ok(fields) }
+  :error(try text.strip_prefix("error {tag} "))
+}
+
+// Returns none if it's time to send the request again.
+fn wait_for_answer(socket: net.Socket, tag: Str) -> Answer? {
+  tasks.limit_waits(attempt_time, () => {
+    loop {
+      var bytes = List<u8>()
+      match Udp.receive(socket, edit bytes, protocol.min_request_size) {
+        :ok(_, _) | :refused => {}
+        :closed | :timed_out | :canceled | :malformed => return none
+      }
+
+      answer = parse_answer(bytes, tag) else continue
+      if answer != :error(protocol.Problem.unavailable.name) { return answer }
+    }
+  })
+}
+
+// Returns none if the server never answered, or was unavailable throughout.
+fn ask(socket: net.Socket, verb: protocol.Verb, arguments: Str) -> Answer? fails Failure {
+  tag = codec.hex(Random.bytes(8))
+  request = "{verb.name} {tag} {arguments}".pad_end(protocol.min_request_size)
+  if request.size > protocol.max_request_size { fail :too_long }
+  for _ in 0..max_attempts {
+    _ = Udp.write(socket, request)  // A send that fails is like one that's lost.
+    if wait_for_answer(socket, tag) is some(answer) { return answer }
+  }
+
+  none
+}
+
+fn field(fields: Str, name: Str) -> Str? {
+  fields.words().first_where(word => word.starts_with("{name}="))?.cut('=').1
+}
+
+fn give_order(socket: net.Socket, command: Str) -> Answer fails Failure {
+  key = Keys.get_signing_key("DIRECTOR_KEY") else fail :no_key
+  some(:ok(status)) = ask(socket, :status, "") else fail :no_server
+  number = field(status, "next_order") else fail :no_server
+  issued = field(status, "time") else fail :no_server
+  order = "{number} {issued} {command.words().list().join(" ")}"
+  :ok(signature) = Keys.sign(key, order) else fail :no_key
+  ask(socket, :order, "{order} {codec.hex(signature)}") else fail :unsure
+}
+
+fn run(options: Options) -> Answer fails Failure {
+  :ok(socket) = Udp.connect(options.server.host, options.server.port) else fail :no_server
+  match protocol.Verb.from_name(options.words[0]) {
+    some(:order) | none => give_order(socket, options.words.join(" "))
+    some(verb) => ask(socket, verb, options.words[1..].join(" ")) else fail :no_server
+  }
+}
+
+// The exit code is 1 if the server says no. Failure has the others.
+pub fn main() -> u8 {
+  options = cli.read<Options>("console") catch e { return cli.report(e) }
+  answer = run(options) catch failure {
+    return io.report(failure.exit_code, "console: {failure.message}")
+  }
+
+  match answer {
+    :ok(fields) => {
+      for each in fields.words() { Console.print(each) }
+      0
+    }
+    :error(reason) => io.report(1, "console: the server said {reason}")
+  }
+}
