@@ -1,5 +1,9 @@
 // The count, and how it moves as time passes. Nothing here ticks: the count at any instant is
 // worked out from where it last stood, so it can't drift, and it runs on while the server is down.
+must not panic
+
+part countdown_proofs
+
 import server/store
 import ./refusal { Refusal }
 import ./units { Instant, Length, Mark }
@@ -9,16 +13,21 @@ pub const max_holds = 100
 // A planned hold. The count stops when it reaches `at`, and goes on by itself after `length`.
 pub data Hold { at: Mark, length: Length }
 
+type Count = Int where -units.max_length <= it <= units.last_instant + units.max_length
+type HoldEnd = Int where 0 <= it <= units.last_instant + units.max_length
+
 // The count stands at `count` until the instant `resumes`, and runs from then on.
-data Stop { count: Int, resumes: Int }
+data Stop { count: Count, resumes: HoldEnd } where count < resumes
 
 pub type Countdown {
-  count: Int,
-  resumes: Int?,  // This is none in a hold that lasts until the director ends it.
+  count: Count,
+  resumes: HoldEnd?,  // This is none in a hold that lasts until the director ends it.
 
   // Holds that the count has passed are kept, since they apply again after a return to a milestone.
   holds: List<Hold> = [],
-} where holds.size <= max_holds and every i in 1..holds.size { holds[i - 1].at < holds[i].at }
+}
+  claim @holds.size <= max_holds and every i in 1..@holds.size { @holds[i - 1].at < @holds[i].at }
+  claim @count < (@resumes else 0)  // Only a count before liftoff can wait for the director.
 
 pub Countdown is store.Row
 
@@ -27,8 +36,13 @@ pub fn Countdown.new(count: Mark) -> Countdown { Countdown { count, resumes: non
 
 // Returns the last stop that the count has come to by `now`, if it starts from `first`.
 fn last_stop(first: Stop, holds: [Hold], now: Instant) -> Stop {
+  claim walk(first.count, first.resumes, holds, now) == coast(result.count, result.resumes, now)
+
   var stop = first
-  for hold in holds {
+  for index, hold in holds {
+    invariant walk(first.count, first.resumes, holds, now)
+      == walk(stop.count, stop.resumes, holds[index..], now)
+
     if hold.at <= stop.count { continue }
     arrives = stop.resumes + hold.at - stop.count
     if arrives > now { break }
@@ -40,18 +54,29 @@ fn last_stop(first: Stop, holds: [Hold], now: Instant) -> Stop {
 
 // Where the count stands at one instant.
 data Position {
-  count: Int,
-  resumes: Int?,  // While the count runs, this is the instant itself.
+  count: Count,
+  resumes: HoldEnd?,  // While the count runs, this is the instant itself.
 }
 
 fn Countdown.position(self, now: Instant) -> Position {
+  claim result.count < (result.resumes else 0)
+  claim if @resumes is some(start) {
+    place = walk(@count, start, @holds, now)
+    result.count == place.count and result.resumes is some(end) and end == place.resumes
+  } else {
+    result.count == @count and result.resumes is none
+  }
+
   resumes = @resumes else return Position { count: @count, resumes: none }
   stop = last_stop(Stop { count: @count, resumes }, @holds, now)
   Position { count: stop.count + max(now - stop.resumes, 0), resumes: max(stop.resumes, now) }
 }
 
 // How long the count takes from `count` to liftoff, with the planned holds that are still ahead.
-fn time_to_liftoff(count: Int, holds: [Hold]) -> Int {
+fn time_to_liftoff(count: Count, holds: [Hold]) -> Int {
+  proved require holds.size <= max_holds
+  claim result == holding_ahead(count, holds) - count
+
   holds.sum(hold => if hold.at > count { hold.length } else { 0 }) - count
 }
 
@@ -103,7 +128,7 @@ pub fn Countdown.hold(edit self, now: Instant) fails Refusal {
 // Has the current hold end at `end`, which may cut a planned hold short or extend it.
 pub fn Countdown.resume(edit self, now: Instant, end: Instant) fails Refusal {
   position = @position(now)
-  if position.resumes == now { fail :not_holding }
+  if position.resumes == now or position.count >= 0 { fail :not_holding }
   if end < now { fail :in_the_past }
   @count = position.count
   @resumes = end
@@ -127,6 +152,9 @@ pub fn Countdown.plan_hold(edit self, now: Instant, hold: Hold) fails Refusal {
 }
 
 fn with_hold(holds: [Hold], hold: Hold) -> List<Hold> {
+  proved require in_order(holds)
+  claim in_order(result) and result.has(hold)
+
   holds.filter(other => other.at < hold.at) + [hold] + holds.filter(other => other.at > hold.at)
 }
 

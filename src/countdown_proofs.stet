@@ -1,0 +1,149 @@
+// What a display can rely on until the director's next order, and why.
+part of countdown
+
+pub proof fn count_is_still_in_a_hold(countdown: Countdown, now: Instant, later: Instant) {
+  require now <= later
+
+  spec told = countdown.read(now)
+
+  claim if not told.is_running and later <= (told.next_change?.at else later) {
+    countdown.read(later).count == told.count
+  }
+
+  if countdown.resumes is some(start) {
+    walk_in_two(countdown.count, start, countdown.holds, now, later)
+  }
+}
+
+// The count never jumps: each millisecond, it moves by one if it's running and otherwise not at
+// all.
+pub proof fn count_keeps_time(countdown: Countdown, now: Instant, next: Instant) {
+  require next == now + 1
+
+  spec told = countdown.read(now)
+
+  claim countdown.read(next).count == told.count + if told.is_running { 1 } else { 0 }
+
+  if countdown.resumes is some(start) {
+    place = walk(countdown.count, start, countdown.holds, now)
+    walk_in_two(countdown.count, start, countdown.holds, now, next)
+    walk_to_next_hold(place.count, place.resumes, countdown.holds, next)
+  }
+}
+
+// The count neither stops nor starts before the change that was announced, which comes on time.
+pub proof fn next_change_is_right(countdown: Countdown, now: Instant, later: Instant) {
+  require now <= later
+
+  spec told = countdown.read(now)
+  spec then = countdown.read(later)
+
+  claim if told.next_change is some(change) and later >= change.at {
+    now < change.at
+      and if later == change.at {
+        match change.kind {
+          :hold => told.is_running and not then.is_running
+          :resume => not told.is_running and then.is_running
+          :liftoff => told.is_running and then.is_running and then.count == 0
+        }
+      }
+  } else {
+    then.is_running == told.is_running
+  }
+
+  if countdown.resumes is some(start) {
+    place = walk(countdown.count, start, countdown.holds, now)
+    walk_in_two(countdown.count, start, countdown.holds, now, later)
+    walk_to_next_hold(place.count, place.resumes, countdown.holds, later)
+  }
+}
+
+// Unless a hold has no set end, the projected liftoff stays put, and the count is zero then.
+pub proof fn liftoff_is_right(countdown: Countdown, now: Instant, later: Instant) {
+  require now <= later
+
+  spec told = countdown.read(now)
+  spec then = countdown.read(later)
+
+  claim if told.next_change is not none { then.liftoff == told.liftoff }
+  claim if told.next_change is not none and told.count < 0 and later == told.liftoff {
+    then.count == 0
+  }
+
+  if countdown.resumes is some(start) {
+    walk_keeps_liftoff(countdown.count, start, countdown.holds, now)
+    walk_keeps_liftoff(countdown.count, start, countdown.holds, later)
+  }
+}
+
+// ## The walk through the planned holds
+
+// A Position, for a count that isn't in a hold with no set end.
+spec data Place { count: Int, resumes: Int }
+
+// Where a count is at `now`, if it stands until `resumes` and then meets no hold.
+spec fn coast(count: Int, resumes: Int, now: Int) -> Place {
+  Place { count: count + max(now - resumes, 0), resumes: max(resumes, now) }
+}
+
+spec fn walk(count: Int, resumes: Int, holds: [Hold], now: Int) -> Place {
+  claim result.count >= count and result.resumes >= max(resumes, now)
+  claim if now <= resumes { result == coast(count, resumes, now) }
+  claim if result.count >= 0 { result.resumes == max(resumes, now) }
+
+  hold = holds.first() else return coast(count, resumes, now)
+  if hold.at <= count { return walk(count, resumes, holds[1..], now) }
+  arrives = resumes + hold.at - count
+  if arrives > now { return coast(count, resumes, now) }
+  walk(hold.at, arrives + hold.length, holds[1..], now)
+}
+
+spec fn holding_ahead(count: Int, holds: [Hold]) -> Int {
+  holds.sum(hold => if hold.at > count { hold.length } else { 0 })
+}
+
+spec fn in_order(holds: [Hold]) -> Bool {
+  every i in 1..holds.size { holds[i - 1].at < holds[i].at }
+}
+
+// Starting again from where the count stands makes no difference later.
+proof fn walk_in_two(count: Int, resumes: Int, holds: [Hold], now: Int, later: Int) {
+  require now <= later
+
+  spec place = walk(count, resumes, holds, now)
+
+  claim walk(place.count, place.resumes, holds, later) == walk(count, resumes, holds, later)
+
+  if holds.first() is some(hold) {
+    walk_in_two(count, resumes, holds[1..], now, later)
+    walk_in_two(hold.at, resumes + hold.at - count + hold.length, holds[1..], now, later)
+  }
+}
+
+proof fn walk_to_next_hold(count: Int, resumes: Int, holds: [Hold], now: Int) {
+  spec place = walk(count, resumes, holds, now)
+
+  claim if holds.first_where(hold => hold.at > count) is some(hold) {
+    arrives = resumes + hold.at - count
+    (if now < arrives { place == coast(count, resumes, now) })
+      and (if now == arrives { place.count == hold.at and place.resumes > now })
+  } else {
+    place == coast(count, resumes, now)
+  }
+
+  if holds.size > 0 { walk_to_next_hold(count, resumes, holds[1..], now) }
+}
+
+proof fn walk_keeps_liftoff(count: Int, resumes: Int, holds: [Hold], now: Int) {
+  require in_order(holds)
+
+  spec place = walk(count, resumes, holds, now)
+
+  claim place.resumes + holding_ahead(place.count, holds) - place.count
+    == resumes + holding_ahead(count, holds) - count
+
+  if holds.first() is some(hold) {
+    walk_keeps_liftoff(count, resumes, holds[1..], now)
+    walk_keeps_liftoff(hold.at, resumes + hold.at - count + hold.length, holds[1..], now)
+  }
+}
