@@ -119,6 +119,12 @@ fn next_change(position: Position, holds: [Hold], now: Instant) -> Change? {
 
 // Holds the count until the director resumes it. This replaces any hold that's under way.
 pub fn Countdown.hold(edit self, now: Instant) fails Refusal {
+  spec was = (old self).read(now)
+  claim succeeds == (was.count < 0)
+  claim if succeeds {
+    every later: Instant { @read(later).count == was.count }
+  }
+
   count = @position(now).count
   if count >= 0 { fail :lifted_off }
   @count = count
@@ -127,6 +133,14 @@ pub fn Countdown.hold(edit self, now: Instant) fails Refusal {
 
 // Has the current hold end at `end`, which may cut a planned hold short or extend it.
 pub fn Countdown.resume(edit self, now: Instant, end: Instant) fails Refusal {
+  spec was = (old self).read(now)
+  claim succeeds == (was.count < 0 and not was.is_running and end >= now)
+  claim if succeeds {
+    @read(now).count == was.count and @read(end).count == was.count and @read(end).is_running
+  }
+
+  claim if succeeds { @read(now).liftoff == was.earliest_liftoff + (end - now) }
+
   position = @position(now)
   if position.resumes == now or position.count >= 0 { fail :not_holding }
   if end < now { fail :in_the_past }
@@ -137,6 +151,11 @@ pub fn Countdown.resume(edit self, now: Instant, end: Instant) fails Refusal {
 // Returns the count to an earlier point, and holds it there until the director resumes it. This
 // is allowed after zero too, since an engine may fail to light.
 pub fn Countdown.recycle(edit self, now: Instant, to: Mark) fails Refusal {
+  claim succeeds == (to < (old self).read(now).count)
+  claim if succeeds {
+    every later: Instant { @read(later).count == to }
+  }
+
   if to >= @position(now).count { fail :not_earlier }
   @count = to
   @resumes = none
@@ -144,6 +163,8 @@ pub fn Countdown.recycle(edit self, now: Instant, to: Mark) fails Refusal {
 
 // Adds a planned hold, in place of any other at the same count.
 pub fn Countdown.plan_hold(edit self, now: Instant, hold: Hold) fails Refusal {
+  claim @position(now) == (old self).position(now)
+
   position = @position(now)
   if hold.at <= position.count { fail :already_passed }
   holds = with_hold(@holds, hold)
@@ -159,6 +180,8 @@ fn with_hold(holds: [Hold], hold: Hold) -> List<Hold> {
 }
 
 pub fn Countdown.cancel_hold(edit self, now: Instant, at: Mark) fails Refusal {
+  claim @position(now) == (old self).position(now)
+
   position = @position(now)
   if not @holds.any(hold => hold.at == at) { fail :no_such_hold }
   if at <= position.count { fail :already_passed }

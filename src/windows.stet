@@ -22,6 +22,30 @@ pub data Outlook {
 }
 
 pub fn assess(windows: Windows, reading: Reading) -> Outlook {
+  proved require reading.earliest_liftoff <= reading.liftoff
+  spec earliest = reading.earliest_liftoff
+
+  claim result.is_in_window == is_open(windows, reading.liftoff)
+  claim if reading.count < 0 { result.can_meet == (result.margin is not none) }
+
+  // A hold of any length that's offered meets a window.
+  claim if result.margin is some(margin) {
+    windows.has(margin.window)
+      and 0 <= margin.hold_min <= margin.hold_max <= margin.hold_last
+      and margin.window.opens <= earliest + margin.hold_min
+      and earliest + margin.hold_max == margin.window.closes
+      and windows.any(window => earliest + margin.hold_last == window.closes)
+  }
+
+  // The director is never told to give up while a window can still be met.
+  claim if reading.count < 0 {
+    every window in windows {
+      if window.closes >= earliest {
+        result.margin is some(margin) and window.closes <= earliest + margin.hold_last
+      }
+    }
+  }
+
   is_in_window = windows.any(window => window.opens <= reading.liftoff <= window.closes)
   if reading.count >= 0 {
     return Outlook { is_in_window, can_meet: is_in_window, margin: none }
@@ -43,4 +67,8 @@ fn find_margin(windows: Windows, reading: Reading) -> Margin? {
     hold_max: window.closes - reading.earliest_liftoff,
     hold_last: last.closes - reading.earliest_liftoff,
   }
+}
+
+pub spec fn is_open(windows: [Window], instant: Int) -> Bool {
+  any i in 0..windows.size { windows[i].opens <= instant <= windows[i].closes }
 }
