@@ -14,6 +14,9 @@ import ./state { database }
 import ./talk
 import ./timekeeper { Time }
 
+// `handle` limits the size of a reply, and nothing else sends a datagram.
+claim never uses Udp except [Udp.listen, Udp.receive, Udp.close, talk.handle]
+
 data Options is cli.Cli {
   listen: net.Address,  // where displays and the director send their requests
   data: cli.File?,      // the folder that holds the history (data by default)

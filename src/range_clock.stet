@@ -17,12 +17,16 @@ pub fn RangeClock.new(machine_time: Instant, steady: MonotonicTime, latest: Inst
 }
 
 pub fn RangeClock.read(edit self, steady: MonotonicTime) -> Instant {
+  claim result >= old @latest and @latest == result
+
   @latest = max(@latest, @set_to + (steady - @set_at).ms())
   @latest
 }
 
 // Returns an instant that nobody has been told about, at which a change can take effect.
 pub fn RangeClock.read_new(edit self, steady: MonotonicTime) -> Instant {
+  claim result > old @latest and @latest == result
+
   @latest += 1
   @read(steady)
 }

@@ -32,6 +32,12 @@ pub State is saved_state.Stored {
     history_is_fixed = after.history.all_old_rows(before.history, _ => false)
     tx.guard_rule("a row of the history is never changed or removed", history_is_fixed)
 
+    only_appends = after.history.all_changes(
+      before.history,
+      (from, _, _) => before.history.all().from(from).limit(1).count() == 0,
+    )
+    tx.guard_rule("a new row of the history comes after the others", only_appends)
+
     records_are_fixed = after.records.all_old_rows(before.records, _ => false)
     tx.guard_rule("an order's outcome is final", records_are_fixed)
 
@@ -65,6 +71,19 @@ pub fn State.screen(self, order: Order, now: Instant) -> Outcome? {
 }
 
 pub fn State.receive(edit self, order: Order, now: Instant) -> Outcome {
+  // No order touches the past.
+  claim every past: Instant {
+    if past < now { @history.row(past) == (old self).history.row(past) }
+  }
+
+  // An order whose number has been used changes nothing, and one that's carried out uses its
+  // number.
+  claim if (old self).records.row(order.number) is not none { identical(self, old self) }
+  claim if result is :carried_out(_) { @records.row(order.number) is not none }
+  claim every number: Int {
+    if (old self).records.row(number) is some(record) { @records.row(number) == record }
+  }
+
   if @screen(order, now) is some(outcome) { return outcome }
   outcome: Outcome = {
     @carry_out(order.command, now)

@@ -31,3 +31,23 @@ test "a return to a milestone leaves earlier instants as they were" {
     expect state.launch_at(instant)?.sample(instant).reading.count == count
   }
 }
+
+// Returns whether the rules allow this edit, after a start at the instant 10.
+fn is_allowed(make_edit: fn(edit State)) -> Bool {
+  var before = State {}
+  before.reserve(20)
+  _ = before.receive(Order { number: 1, issued: 10, command: :start(-100) }, 10)
+
+  var after = copy before, tx = saved_state.fake_tx("", Moment.epoch())
+  make_edit(edit after)
+  saved_state.run_rules(before, after, edit tx)
+  tx.broken_rule is none
+}
+
+test "the store refuses a change that rewrites what was saved" {
+  expect is_allowed(state => state.history.put(11, held_at(-1)))
+  expect not is_allowed(state => state.history.put(each(9, 10), held_at(-1)))
+  expect not is_allowed(state => state.history.remove(10))
+  expect not is_allowed(state => state.records.remove(1))
+  expect not is_allowed(state => { state.reserved_through = 19 })
+}

@@ -34,6 +34,9 @@ fn receive(socket: net.Socket) -> tasks.Next<Datagram> {
 }
 
 fn handle(socket: net.Socket, key: keys.Key, datagram: Datagram) {
+  claim Udp.reply.calls.size <= 1
+  claim before Udp.reply(_, _, bytes) { bytes.size <= datagram.bytes.size }
+
   request = protocol.parse_request(datagram.bytes) else return
   reply = respond(key, request, datagram.bytes.size)
 
