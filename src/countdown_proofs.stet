@@ -72,6 +72,8 @@ pub proof fn liftoff_is_right(countdown: Countdown, now: Instant, later: Instant
 
   if countdown.resumes is some(start) {
     walk_keeps_liftoff(countdown.count, start, countdown.holds, now)
+
+    // Both readings project the liftoff that the countdown began with.
     walk_keeps_liftoff(countdown.count, start, countdown.holds, later)
   }
 }

@@ -171,6 +171,19 @@ test "a launch with a planned hold, a surprise hold and a return to a milestone"
   })
 }
 
+test "a planned hold can be canceled, but no hold can end in the past" {
+  with_server(() => {
+    base = direct("start T-00:10:00")
+    _ = direct("plan T-00:04:00 00:02:00")
+    expect send("director", prepare("resume {instant(base)}")) == "error x in_the_past"
+    resumed_at = direct("resume")
+    expect field(sample(), "next") == "hold@{instant(resumed_at + 360_000)}"
+    _ = direct("cancel T-00:04:00")
+    expect field(sample(), "next") == "liftoff@{instant(resumed_at + 600_000)}"
+    expect send("director", prepare("cancel T-00:04:00")) == "error x no_such_hold"
+  })
+}
+
 test "a hold that outlasts the window is flagged, with no order given" {
   with_server(() => {
     base = direct("start T-00:01:00")
