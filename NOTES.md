@@ -15,3 +15,19 @@
 5. The count only stops or starts when the displays were told it would, or when the director says so. It never jumps, except back to a milestone.
 6. Only the director can change the countdown. An order is carried out at most once, and a confirmed one is never lost.
 7. Nobody can use the server to flood someone else: no reply is larger than its request.
+
+## Other rules
+- A data folder has one count, and `start` works once. The count can never be moved forward. For another launch, recycle to a milestone or use a new folder.
+- Only a milestone can be given before `start`. Naming one again moves it.
+- At zero the count runs on as T+. It can't be held then, but it can be recycled, as after a misfire.
+- A `hold` or a `resume` during a planned hold takes the place of what's left of it.
+- After a recycle, the planned holds after the milestone apply again. One at the milestone itself doesn't, since the count is already holding there.
+- There can be 100 planned holds, including those passed, and one for each count. Planning another at the same count replaces it.
+- A count or a hold is under 10,000 hours, and a time in a request is in the years 1970 to 8999.
+- The margins and `can_meet` assume that later planned holds last their full length.
+- An order that's in turn and in time uses up its number, even if it's refused.
+- The count runs on while the server is down, and planned holds begin and end on time.
+- The server takes the machine's time at startup, and ignores later jumps in it. Restart the server to adopt a corrected clock.
+- The server's time never goes back. If the machine's clock is behind what has been told, even by mistake, the server runs on from there with `clock=off`.
+- Displays wait while an order is being saved, and a restart takes up to a second longer so that time can't repeat.
+- While the disk fails, every request that needs a save gets `unavailable`. Samples need one each second.

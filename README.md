@@ -1,3 +1,87 @@
 # Countdown time server
 
-A UDP time server for a launch countdown. SPEC.md says what it's for.
+A UDP time server for a launch countdown. Displays ask it for the count, whether it's running and what changes next. The director plans holds, calls surprise ones and returns the count to a milestone. Every sample says whether liftoff is in an open window, and how much longer the hold can last. The whole history is saved, so any past instant can be looked up.
+
+## Running it
+Build the server and the director's console, and start the server. It keeps its history in `--data`, which is `data` by default.
+
+    stet build && stet build src/console
+    export DIRECTOR_KEY='replace this with a long random secret'
+    tmp/main --listen 127.0.0.1:9123 &
+
+Then set up a count and run it:
+
+    console() { tmp/console --server 127.0.0.1:9123 "$@"; }
+    console start T-00:10:00
+    console milestone top T-00:10:00
+    console plan T-00:04:00 00:02:00
+    console windows 2040-01-08T15:00:00Z/2040-01-08T15:30:00Z
+    console resume
+    console hold
+    console recycle top
+    console resume 2040-01-08T14:50:00Z
+    console sample
+
+The console exits with 1 if the server says no, 2 for a bad command line, 3 if it couldn't get through, and 4 if an order may or may not have been carried out. Only orders need the key.
+
+## The protocol
+A request is one datagram of text, `VERB TAG ARGUMENTS`, **padded with spaces to at least 512 bytes**, and at most 8,192. The tag is any 1 to 32 visible ASCII characters. The reply is `ok TAG name=value …` or `error TAG REASON`. If none comes, ask again. In bash:
+
+    exec 3<> /dev/udp/127.0.0.1/9123
+    printf '%-512s' 'sample 1' >&3
+    head -n 1 <&3
+
+Times are RFC 3339, to the millisecond. A length is `HH:MM:SS` or `HH:MM:SS.mmm`, and a count is a length after `T-` or `T+`.
+
+| Request | Answer |
+|-|-|
+| `sample TAG` | The fields below |
+| `at TAG TIME` | The sample for a past instant, without `clock` |
+| `status TAG` | `time`, `next_order` and `clock` |
+| `order TAG NUMBER ISSUED COMMAND SIGNATURE` | The `time` at which the order took effect |
+
+| Field | Meaning |
+|-|-|
+| `time` | The instant described, which is between the request and the reply. Ignore a sample that's older than one you have |
+| `count`, `state` | The count, and `running` or `holding` |
+| `next` | `hold@TIME`, `resume@TIME`, `liftoff@TIME` or `none` |
+| `liftoff` | The projected liftoff. In a hold with no set end, it's as if the count resumed now |
+| `in_window` | `yes` if that liftoff is in a window, and otherwise `no` |
+| `can_meet` | `yes` if some length of the current hold puts liftoff in a window |
+| `window` | `OPENS/CLOSES` of the window that liftoff is in, or else the next one, or else the last |
+| `hold_min`, `hold_max` | How much longer the hold must last, and can last, to meet that window |
+| `hold_last` | How much longer it can last before the last window is lost |
+| `clock` | `off` if the server's time is over 250 ms from its machine's, and otherwise `ok` |
+
+While the count runs, the margins are for a hold called now. `window` and the margins are `none` if no window can be met, and after liftoff.
+
+### Orders
+`NUMBER` and `ISSUED` are the `next_order` and `time` of a `status` from the last 5 seconds. `SIGNATURE` is the HMAC-SHA-256 of `NUMBER ISSUED COMMAND` under `DIRECTOR_KEY`, in hex. It's always safe to send the same order again, so do that after `unavailable` or no reply.
+
+| Command | Effect |
+|-|-|
+| `start COUNT` | Sets the first count, and holds there |
+| `windows OPENS/CLOSES …` | Replaces the windows. Both ends count as open, and windows mustn't overlap |
+| `plan COUNT LENGTH`, `cancel COUNT` | Adds or removes a planned hold that's still ahead |
+| `hold` | Holds the count until it's resumed |
+| `resume`, `resume TIME` | Ends the current hold, now or at that time |
+| `milestone NAME COUNT` | Names a count |
+| `recycle NAME` | Returns the count to that earlier milestone, and holds there |
+
+The reasons for an error are listed in src/protocol.stet and src/refusal.stet, and NOTES.md has the finer rules. Replies aren't signed, and anyone who can reach the port may read the count, so keep it on the range's own network.
+
+## How sure it is
+**Proved,** for every plan and instant:
+- The count stays exactly still during a hold. Between orders, it otherwise moves one millisecond each millisecond.
+- Unless an order comes first, the count stops and starts just when `next` says, and reaches zero at the projected liftoff. That leaves out a hold with no set end, which has neither.
+- `hold`, `resume`, `plan` and `cancel` don't move the count, and `recycle` only moves it back.
+- A projected liftoff is flagged exactly when it's outside every window.
+- Ending a hold between `hold_min` and `hold_max` puts liftoff in a window, and `can_meet` is `yes` whenever the current hold could still meet one.
+- An order leaves the history before its own instant as it was, and an order whose number has been used changes nothing.
+
+**Checked as it runs:** a request gets at most one reply, which is no larger than it, and the store refuses any change that rewrites the history or an order's outcome.
+
+**Only tested:**
+- That a past instant gets the very sample that displays were told, and that a confirmed order is kept. This depends on the clock, the disk and finding the right row, so it's tested with displays racing the director, crashes, power cuts, a failing disk and a clock that's set back.
+- That a planned hold comes where it was planned and lasts as long. This is compared with a model that ticks.
+- Signatures, the expiry of orders, reading requests, writing replies, and the console.
