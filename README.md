@@ -76,7 +76,8 @@ The reasons for an error are listed in src/protocol.stet and src/refusal.stet, a
 - Unless an order comes first, the count stops and starts just when `next` says, and reaches zero at the projected liftoff. That leaves out a hold with no set end, which has neither.
 - `hold`, `resume`, `plan` and `cancel` don't move the count, and `recycle` only moves it back.
 - A projected liftoff is flagged exactly when it's outside every window.
-- Ending a hold between `hold_min` and `hold_max` puts liftoff in a window, and `can_meet` is `yes` whenever the current hold could still meet one.
+- `window` is the one that the table above names, `hold_min` and `hold_max` are the shortest and longest holds that meet it, and `hold_last` is the longest that meets any. `can_meet` is `yes` exactly when some length of hold meets a window, or after liftoff, when liftoff was in one.
+- Ending a hold between `hold_min` and `hold_max` puts liftoff in a window.
 - An order leaves the history before its own instant as it was, and an order whose number has been used changes nothing.
 
 **Checked as it runs:** a request gets at most one reply, which is no larger than it, and the store refuses any change that rewrites the history or an order's outcome.

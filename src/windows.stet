@@ -26,7 +26,12 @@ pub fn assess(windows: Windows, reading: Reading) -> Outlook {
   spec earliest = reading.earliest_liftoff
 
   claim result.is_in_window == is_open(windows, reading.liftoff)
-  claim if reading.count < 0 { result.can_meet == (result.margin is not none) }
+  claim if reading.count < 0 {
+    result.can_meet == windows.any(window => earliest <= window.closes)
+      and result.can_meet == (result.margin is not none)
+  } else {
+    result.can_meet == result.is_in_window and result.margin is none
+  }
 
   // A hold of any length that's offered meets a window.
   claim if result.margin is some(margin) {
@@ -35,6 +40,14 @@ pub fn assess(windows: Windows, reading: Reading) -> Outlook {
       and margin.window.opens <= earliest + margin.hold_min
       and earliest + margin.hold_max == margin.window.closes
       and windows.any(window => earliest + margin.hold_last == window.closes)
+  }
+
+  // The margins are for the right window, and leave out no length of hold that meets it.
+  claim if result.margin is some(margin) {
+    is_aimed_at(margin.window, windows, reading.liftoff) and every length: Int {
+      (margin.hold_min <= length <= margin.hold_max)
+        == (length >= 0 and margin.window.opens <= earliest + length <= margin.window.closes)
+    }
   }
 
   // The director is never told to give up while a window can still be met.
@@ -71,4 +84,16 @@ fn find_margin(windows: Windows, reading: Reading) -> Margin? {
 
 pub spec fn is_open(windows: [Window], instant: Int) -> Bool {
   any i in 0..windows.size { windows[i].opens <= instant <= windows[i].closes }
+}
+
+// Whether this is the window that liftoff is in, or else the next one, or else the last.
+pub spec fn is_aimed_at(aim: Window, windows: [Window], liftoff: Int) -> Bool {
+  windows.has(aim)
+    and if is_open(windows, liftoff) {
+      aim.opens <= liftoff <= aim.closes
+    } else if windows.any(window => liftoff < window.opens) {
+      liftoff < aim.opens and not windows.any(window => liftoff < window.opens < aim.opens)
+    } else {
+      windows.all(window => window.opens <= aim.opens)
+    }
 }

@@ -21,9 +21,11 @@ test summary {
   99, 99   => "outside, 1 to 101 for 100, 401 at most"
   100, 100 => "inside, 0 to 100 for 100, 400 at most"
   200, 200 => "inside, 0 to 0 for 100, 300 at most"
+  90, 150  => "inside, 10 to 110 for 100, 410 at most"
   201, 201 => "outside, 99 to 99 for 300, 299 at most"
   150, 300 => "inside, 150 to 150 for 300, 350 at most"
   150, 301 => "outside, 250 to 350 for 400, 350 at most"
+  150, 600 => "outside, 250 to 350 for 400, 350 at most"
   500, 600 => "outside, 0 to 0 for 400, 0 at most"
   501, 501 => "outside, missed"
 }
