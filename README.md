@@ -77,7 +77,7 @@ The reasons for an error are listed in src/protocol.stet and src/refusal.stet, a
 - `hold`, `resume`, `plan` and `cancel` don't move the count, and `recycle` only moves it back.
 - A projected liftoff is flagged exactly when it's outside every window.
 - `window` is the one that the table above names, `hold_min` and `hold_max` are the shortest and longest holds that meet it, and `hold_last` is the longest that meets any. `can_meet` is `yes` exactly when some length of hold meets a window, or after liftoff, when liftoff was in one.
-- Ending a hold between `hold_min` and `hold_max` puts liftoff in a window.
+- Ending a hold between `hold_min` and `hold_max` puts liftoff in `window`, and ending it after `hold_last` gets it flagged. That's so of the current hold, and of one that's called at any time before `next`.
 - An order leaves the history before its own instant as it was, and an order whose number has been used changes nothing.
 
 **Checked as it runs:** a request gets at most one reply, which is no larger than it, and the store refuses any change that rewrites the history or an order's outcome.

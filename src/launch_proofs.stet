@@ -1,0 +1,59 @@
+// What happens to a director who acts on a sample's margins. Each function plays that out with the
+// real orders, and is proved to return true for all arguments. The server never calls them.
+part of launch
+
+// The sample is from `now`, in a hold. The order to resume at `end` may come at any instant of it.
+pub fn margin_can_be_trusted(launch: Launch, now: Instant, ordered: Instant, end: Instant) -> Bool {
+  require now <= ordered <= end
+  claim succeeds and result
+
+  told = launch.sample(now)
+  if told.reading.is_running or changes_by(told.reading, ordered) { return true }
+  margin = told.outlook.margin else return true
+
+  proof countdown.count_is_still_in_a_hold(launch.countdown, now, ordered)
+  proof countdown.next_change_is_right(launch.countdown, now, ordered)
+  var directed = copy launch
+  directed.countdown.resume(ordered, end)
+  is_as_promised(directed.sample(ordered), margin, end - now)
+}
+
+// The sample is from `now`, and a hold is called at `held`, which may be any instant before the
+// next change. If the count was running, the margins are measured from then.
+pub fn margin_can_be_trusted_for_a_new_hold(
+  launch: Launch,
+  now: Instant,
+  held: Instant,
+  ordered: Instant,
+  end: Instant,
+) -> Bool {
+  require now <= held <= ordered <= end
+  claim succeeds and result
+
+  told = launch.sample(now)
+  if changes_by(told.reading, held) { return true }
+  margin = told.outlook.margin else return true
+
+  proof countdown.count_is_still_in_a_hold(launch.countdown, now, held)
+  proof countdown.next_change_is_right(launch.countdown, now, held)
+  proof countdown.liftoff_is_right(launch.countdown, now, held)
+  var directed = copy launch
+  directed.countdown.hold(held)
+  directed.countdown.resume(ordered, end)
+  since = if told.reading.is_running { held } else { now }
+  is_as_promised(directed.sample(ordered), margin, end - since)
+}
+
+fn changes_by(reading: Reading, instant: Instant) -> Bool {
+  reading.next_change is some(change) and change.at <= instant
+}
+
+// Whether a hold of this length has led where the margin said that it would.
+fn is_as_promised(outcome: Sample, margin: Margin, length: Int) -> Bool {
+  is_in_window = outcome.outlook.is_in_window
+  meets_aim = margin.window.opens <= outcome.reading.liftoff <= margin.window.closes
+  if margin.hold_min <= length <= margin.hold_max { return meets_aim and is_in_window }
+  if length == margin.hold_last { return is_in_window }
+  if length > margin.hold_last { return not is_in_window }
+  not meets_aim
+}
