@@ -74,6 +74,7 @@ The reasons for an error are listed in src/protocol.stet and src/refusal.stet, a
 **Proved,** for every plan and instant:
 - The count stays exactly still during a hold. Between orders, it otherwise moves one millisecond each millisecond.
 - Unless an order comes first, the count stops and starts just when `next` says, and reaches zero at the projected liftoff. That leaves out a hold with no set end, which has neither.
+- A running count stops at each planned hold for just its length, and nowhere else. `plan` and `cancel` add, replace or remove the one hold that they name, and keep every other.
 - `hold`, `resume`, `plan` and `cancel` don't move the count, and `recycle` only moves it back.
 - A projected liftoff is flagged exactly when it's outside every window.
 - `window` is the one that the table above names, `hold_min` and `hold_max` are the shortest and longest holds that meet it, and `hold_last` is the longest that meets any. `can_meet` is `yes` exactly when some length of hold meets a window, or after liftoff, when liftoff was in one.
@@ -84,5 +85,4 @@ The reasons for an error are listed in src/protocol.stet and src/refusal.stet, a
 
 **Only tested:**
 - That a past instant gets the very sample that displays were told, and that a confirmed order is kept. This depends on the clock, the disk and finding the right row, so it's tested with displays racing the director, crashes, power cuts, a failing disk and a clock that's set back.
-- That a planned hold comes where it was planned and lasts as long. This is compared with a model that ticks.
 - Signatures, the expiry of orders, reading requests, writing replies, and the console.

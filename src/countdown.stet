@@ -24,7 +24,7 @@ pub type Countdown {
   resumes: HoldEnd?,  // This is none in a hold that lasts until the director ends it.
 
   // Holds that the count has passed are kept, since they apply again after a return to a milestone.
-  holds: List<Hold> = [],
+  pub readonly holds: List<Hold> = [],
 }
   claim @holds.size <= max_holds and every i in 1..@holds.size { @holds[i - 1].at < @holds[i].at }
   claim @count < (@resumes else 0)  // Only a count before liftoff can wait for the director.
@@ -163,7 +163,20 @@ pub fn Countdown.recycle(edit self, now: Instant, to: Mark) fails Refusal {
 
 // Adds a planned hold, in place of any other at the same count.
 pub fn Countdown.plan_hold(edit self, now: Instant, hold: Hold) fails Refusal {
+  claim if hold.at <= (old self).read(now).count {
+    fails :already_passed
+  } else if (old @holds).size == max_holds and not (old self).has_hold_at(hold.at) {
+    fails :too_many_holds
+  } else {
+    succeeds
+  }
+
   claim @position(now) == (old self).position(now)
+  claim if succeeds {
+    every other: Hold {
+      @holds.has(other) == if other.at == hold.at { other == hold } else { (old @holds).has(other) }
+    }
+  }
 
   position = @position(now)
   if hold.at <= position.count { fail :already_passed }
@@ -174,13 +187,38 @@ pub fn Countdown.plan_hold(edit self, now: Instant, hold: Hold) fails Refusal {
 
 fn with_hold(holds: [Hold], hold: Hold) -> List<Hold> {
   proved require in_order(holds)
-  claim in_order(result) and result.has(hold)
+  claim in_order(result)
+  claim every other: Hold {
+    result.has(other) == if other.at == hold.at { other == hold } else { holds.has(other) }
+  }
 
-  holds.filter(other => other.at < hold.at) + [hold] + holds.filter(other => other.at > hold.at)
+  claim result.size == holds.size + if holds.any(other => other.at == hold.at) { 0 } else { 1 }
+
+  earlier = holds.filter(other => other.at < hold.at)
+  later = holds.filter(other => other.at > hold.at)
+
+  // These steps spare the prover a long search.
+  proof split_at_count(holds, hold.at)
+  prove in_order(earlier) and in_order(later)
+  prove in_order(earlier + [hold])
+  earlier + [hold] + later
 }
 
 pub fn Countdown.cancel_hold(edit self, now: Instant, at: Mark) fails Refusal {
+  claim if not (old self).has_hold_at(at) {
+    fails :no_such_hold
+  } else if at <= (old self).read(now).count {
+    fails :already_passed
+  } else {
+    succeeds
+  }
+
   claim @position(now) == (old self).position(now)
+  claim if succeeds {
+    every other: Hold {
+      @holds.has(other) == (other.at != at and (old @holds).has(other))
+    }
+  }
 
   position = @position(now)
   if not @holds.any(hold => hold.at == at) { fail :no_such_hold }
@@ -188,3 +226,5 @@ pub fn Countdown.cancel_hold(edit self, now: Instant, at: Mark) fails Refusal {
   holds = @holds.filter(hold => hold.at != at)
   self = Countdown { count: position.count, resumes: position.resumes, holds }
 }
+
+pub spec fn Countdown.has_hold_at(self, count: Int) -> Bool { @holds.any(hold => hold.at == count) }

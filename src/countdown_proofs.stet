@@ -31,6 +31,29 @@ pub proof fn count_keeps_time(countdown: Countdown, now: Instant, next: Instant)
   }
 }
 
+// A running count stops at each planned hold, for just its length, and stops nowhere else.
+pub proof fn planned_holds_are_kept(countdown: Countdown, now: Instant, next: Instant) {
+  require next == now + 1
+
+  spec told = countdown.read(now)
+  spec then = countdown.read(next)
+
+  claim if told.is_running { then.is_running == not countdown.has_hold_at(then.count) }
+  claim every hold in countdown.holds {
+    if told.is_running and hold.at == then.count {
+      then.next_change is some(change)
+        and change.kind is :resume
+        and change.at == next + hold.length
+    }
+  }
+
+  if countdown.resumes is some(start) {
+    place = walk(countdown.count, start, countdown.holds, now)
+    walk_in_two(countdown.count, start, countdown.holds, now, next)
+    walk_to_next_hold(place.count, place.resumes, countdown.holds, next)
+  }
+}
+
 // The count neither stops nor starts before the change that was announced, which comes on time.
 pub proof fn next_change_is_right(countdown: Countdown, now: Instant, later: Instant) {
   require now <= later
@@ -108,6 +131,16 @@ spec fn in_order(holds: [Hold]) -> Bool {
   every i in 1..holds.size { holds[i - 1].at < holds[i].at }
 }
 
+// At most one hold is at any count, so the rest are before it or after it.
+proof fn split_at_count(holds: [Hold], at: Int) {
+  require in_order(holds)
+
+  claim holds.count(hold => hold.at < at) + holds.count(hold => hold.at > at)
+    == holds.size - if holds.any(hold => hold.at == at) { 1 } else { 0 }
+
+  if holds.size > 0 { split_at_count(holds[1..], at) }
+}
+
 // Starting again from where the count stands makes no difference later.
 proof fn walk_in_two(count: Int, resumes: Int, holds: [Hold], now: Int, later: Int) {
   require now <= later
@@ -128,7 +161,9 @@ proof fn walk_to_next_hold(count: Int, resumes: Int, holds: [Hold], now: Int) {
   claim if holds.first_where(hold => hold.at > count) is some(hold) {
     arrives = resumes + hold.at - count
     (if now < arrives { place == coast(count, resumes, now) })
-      and (if now == arrives { place.count == hold.at and place.resumes > now })
+      and (if now == arrives {
+        place.count == hold.at and place.resumes == now + hold.length
+      })
   } else {
     place == coast(count, resumes, now)
   }
