@@ -1,4 +1,6 @@
 // What the server saves, and the rules that every change to it has to follow.
+part state_proofs
+
 import server/saved_state
 import server/store
 import ./countdown { Countdown }
@@ -52,8 +54,17 @@ pub fn State.reserve(edit self, through: Instant) {
   @reserved_through = max(@reserved_through, through)
 }
 
+// The launch that was saved at that instant, or else the one that was in force just before it.
+pub spec fn State.in_force(self, instant: Instant) -> Launch? {
+  if @history.row(instant) is some(launch) { return launch }
+  if instant == 0 { none } else { @in_force(instant - 1) }
+}
+
 // Returns none if the count hadn't been started by then.
 pub fn State.launch_at(self, instant: Instant) -> Launch? {
+  claim result == @in_force(instant)
+
+  proof latest_row_is_in_force(self, instant)
   var earlier = @history.all().through(instant).reversed()
   (try earlier.next()).value()
 }
@@ -74,6 +85,12 @@ pub fn State.receive(edit self, order: Order, now: Instant) -> Outcome {
   // No order touches the past.
   claim every past: Instant {
     if past < now { @history.row(past) == (old self).history.row(past) }
+  }
+
+  claim every past: Instant {
+    if past < now { @in_force(past) == (old self).in_force(past) }
+  } by {
+    same_rows_are_in_force(old self, self, past)
   }
 
   // An order whose number has been used changes nothing, and one that's carried out uses its
