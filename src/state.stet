@@ -1,9 +1,9 @@
 // What the server saves, and the rules that every change to it has to follow.
-part state_proofs
+part state_proofs, state_spec
 
 import server/saved_state
 import server/store
-import ./countdown { Countdown }
+import ./countdown { Countdown, Hold }
 import ./launch { Launch }
 import ./orders { Command, Name, Order }
 import ./refusal { Refusal }
@@ -101,6 +101,20 @@ pub fn State.receive(edit self, order: Order, now: Instant) -> Outcome {
     if (old self).records.row(number) is some(record) { @records.row(number) == record }
   }
 
+  // An order that's in turn and in time is carried out unless there's a reason to refuse it, and
+  // its outcome is recorded. No other order changes anything.
+  claim if (old self).is_due(order, now) {
+    @records.row(order.number) == Record { order, outcome: result }
+      and @records.differs_only_at(old @records, order.number)
+      and if (old self).reason_to_refuse(order.command, now) is some(reason) {
+        result == :refused(reason) and has_same_plans(old self, self)
+      } else {
+        result == :carried_out(now) and is_obeyed(order.command, now, old self, self)
+      }
+  } else {
+    identical(self, old self) and result == (old self).answer_if_not_due(order)
+  }
+
   if @screen(order, now) is some(outcome) { return outcome }
   outcome: Outcome = {
     @carry_out(order.command, now)
@@ -113,8 +127,13 @@ pub fn State.receive(edit self, order: Order, now: Instant) -> Outcome {
   outcome
 }
 
-// A command that's refused changes nothing.
 fn State.carry_out(edit self, command: Command, now: Instant) fails Refusal {
+  claim if (old self).reason_to_refuse(command, now) is some(reason) {
+    fails reason and identical(self, old self)
+  } else {
+    succeeds and is_obeyed(command, now, old self, self)
+  }
+
   match command {
     :milestone(name, mark) => @milestones.put(name, mark)
     :start(mark) => {
