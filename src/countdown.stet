@@ -24,7 +24,7 @@ pub type Countdown {
   resumes: HoldEnd?,  // This is none in a hold that lasts until the director ends it.
 
   // Holds that the count has passed are kept, since they apply again after a return to a milestone.
-  pub readonly holds: List<Hold> = [],
+  holds: List<Hold> = [],
 }
   claim @holds.size <= max_holds and every i in 1..@holds.size { @holds[i - 1].at < @holds[i].at }
   claim @count < (@resumes else 0)  // Only a count before liftoff can wait for the director.
@@ -226,5 +226,7 @@ pub fn Countdown.cancel_hold(edit self, now: Instant, at: Mark) fails Refusal {
   holds = @holds.filter(hold => hold.at != at)
   self = Countdown { count: position.count, resumes: position.resumes, holds }
 }
+
+pub spec fn Countdown.planned(self) -> [Hold] { @holds }
 
 pub spec fn Countdown.has_hold_at(self, count: Int) -> Bool { @holds.any(hold => hold.at == count) }

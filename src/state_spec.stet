@@ -34,7 +34,7 @@ spec fn State.reason_to_refuse(self, command: Command, now: Instant) -> Refusal?
     :resume(some(end)) if end < now => :in_the_past
     :recycle(name) if @milestones.row(name) is some(mark) and mark >= was.count => :not_earlier
     :plan(hold) if hold.at <= was.count => :already_passed
-    :plan(hold) if plan.holds.size == 100 and not plan.has_hold_at(hold.at) => :too_many_holds
+    :plan(hold) if plan.planned().size == 100 and not plan.has_hold_at(hold.at) => :too_many_holds
     :cancel(mark) if not plan.has_hold_at(mark) => :no_such_hold
     :cancel(mark) if mark <= was.count => :already_passed
     else => none
@@ -58,7 +58,7 @@ spec fn is_obeyed(command: Command, now: Instant, before: State, after: State) -
     and after.history.differs_only_at(before.history, now)
     and if command is :start(mark) {
       stands_at(saved.countdown, now, mark, none)
-        and saved.countdown.holds.is_empty()
+        and saved.countdown.planned().is_empty()
         and saved.windows.is_empty()
     } else {
       before.in_force(now) is some(launch) and is_amended(command, now, before, launch, saved)
@@ -74,7 +74,7 @@ spec fn is_amended(
 ) -> Bool {
   (was, next) = (launch.countdown, saved.countdown)
   count = was.read(now).count
-  keeps_plan = next.holds == was.holds and saved.windows == launch.windows
+  keeps_plan = next.planned() == was.planned() and saved.windows == launch.windows
   keeps_course = moves_alike(was, next, now) and saved.windows == launch.windows
   match command {
     :windows(windows) => saved.windows == windows and next == was
@@ -82,8 +82,8 @@ spec fn is_amended(
     :resume(end) => keeps_plan and stands_at(next, now, count, end else now)
     :recycle(name) =>
       keeps_plan and before.milestones.row(name) is some(mark) and stands_at(next, now, mark, none)
-    :plan(hold) => keeps_course and differs_only_at(was.holds, next.holds, hold.at, hold)
-    :cancel(mark) => keeps_course and differs_only_at(was.holds, next.holds, mark, none)
+    :plan(hold) => keeps_course and differs_only_at(was.planned(), next.planned(), hold.at, hold)
+    :cancel(mark) => keeps_course and differs_only_at(was.planned(), next.planned(), mark, none)
     :start(_) | :milestone(_, _) => false
   }
 }
