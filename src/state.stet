@@ -3,7 +3,7 @@ part state_proofs, state_spec
 
 import server/saved_state
 import server/store
-import ./countdown { Countdown, Hold }
+import ./countdown { Countdown, Hold, Reading }
 import ./launch { Launch }
 import ./orders { Command, Name, Order }
 import ./refusal { Refusal }
@@ -32,22 +32,45 @@ pub const database = saved_state.Database<State>.new()
 pub State is saved_state.Stored {
   fn rules(before: State, after: State, edit tx: saved_state.Tx) {
     history_is_fixed = after.history.all_old_rows(before.history, _ => false)
-    tx.guard_rule("a row of the history is never changed or removed", history_is_fixed)
+    kept_history =
+      tx.keeps_rule("a row of the history is never changed or removed", history_is_fixed)
+    proved require kept_history
 
+    // This rests on the clock, which a proof about one change can't see.
     only_appends = after.history.all_changes(
       before.history,
       (from, _, _) => before.history.all().from(from).limit(1).count() == 0,
     )
     tx.guard_rule("a new row of the history comes after the others", only_appends)
 
-    records_are_fixed = after.records.all_old_rows(before.records, _ => false)
-    tx.guard_rule("an order's outcome is final", records_are_fixed)
+    // Otherwise the next run's clock could start before it.
+    is_reserved =
+      after.history.all_changes(before.history, (from, _, _) => from <= after.reserved_through)
+    kept_reserved = tx.keeps_rule("a new row of the history is within the reservation", is_reserved)
+    proved require kept_reserved
 
-    tx.guard_rule(
+    never_jumps = after.history.all_changes(before.history, (from, _, saved) => {
+      was = before.launch_at(from) else return true
+      saved is some(launch) and follows_on(was.countdown.read(from), launch.countdown.read(from))
+    })
+
+    kept_count = tx.keeps_rule("the count never jumps, except back into a hold", never_jumps)
+    proved require kept_count
+
+    records_are_fixed = after.records.all_old_rows(before.records, _ => false)
+    kept_records = tx.keeps_rule("an order's outcome is final", records_are_fixed)
+    proved require kept_records
+
+    kept_reservation = tx.keeps_rule(
       "a reservation is never taken back",
       after.reserved_through >= before.reserved_through,
     )
+    proved require kept_reservation
   }
+}
+
+fn follows_on(was: Reading, next: Reading) -> Bool {
+  next.count == was.count or (next.count < was.count and not next.is_running)
 }
 
 pub fn State.reserve(edit self, through: Instant) {

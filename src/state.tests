@@ -32,8 +32,8 @@ test "a return to a milestone leaves earlier instants as they were" {
   }
 }
 
-// Returns whether the rules allow this edit, after a start at the instant 10.
-fn is_allowed(make_edit: fn(edit State)) -> Bool {
+// Returns the rule that this edit breaks, after a start at the instant 10.
+fn broken_rule(make_edit: fn(edit State)) -> Text? {
   var before = State {}
   before.reserve(20)
   _ = before.receive(Order { number: 1, issued: 10, command: :start(-100) }, 10)
@@ -41,13 +41,33 @@ fn is_allowed(make_edit: fn(edit State)) -> Bool {
   var after = copy before, tx = saved_state.fake_tx("", Moment.epoch())
   make_edit(edit after)
   saved_state.run_rules(before, after, edit tx)
-  tx.broken_rule is none
+  tx.broken_rule.map(name => "{name}")
 }
 
 test "the store refuses a change that rewrites what was saved" {
-  expect is_allowed(state => state.history.put(11, held_at(-1)))
-  expect not is_allowed(state => state.history.put(each(9, 10), held_at(-1)))
-  expect not is_allowed(state => state.history.remove(10))
-  expect not is_allowed(state => state.records.remove(1))
-  expect not is_allowed(state => { state.reserved_through = 19 })
+  expect broken_rule(state => state.history.put(11, held_at(-100))) is none
+  expect broken_rule(state => state.history.put(9, held_at(-100)))
+    == "a new row of the history comes after the others"
+  expect broken_rule(state => state.history.put(10, held_at(-101)))
+    == "a row of the history is never changed or removed"
+  expect broken_rule(state => state.history.remove(10))
+    == "a row of the history is never changed or removed"
+  expect broken_rule(state => state.records.remove(1)) == "an order's outcome is final"
+  expect broken_rule(state => { state.reserved_through = 19 })
+    == "a reservation is never taken back"
+}
+
+test "the store refuses a row that the next run's clock could start before" {
+  expect broken_rule(state => state.history.put(20, held_at(-100))) is none
+  expect broken_rule(state => state.history.put(21, held_at(-100)))
+    == "a new row of the history is within the reservation"
+}
+
+test "the store refuses a jump in the count, unless it's back into a hold" {
+  expect broken_rule(state => state.history.put(11, held_at(-101))) is none
+
+  var running = held_at(-101)
+  running.countdown.resume(11, 11)
+  expect broken_rule(state => state.history.put(11, each(held_at(-99), running)))
+    == "the count never jumps, except back into a hold"
 }

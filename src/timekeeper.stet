@@ -41,7 +41,7 @@ fn machine_time() -> Instant {
 pub fn now() -> Instant {
   instant = Time.read(Clock.monotonic())
   if not Time.is_settled(instant) {
-    save(instant, _ => {})
+    save(instant, (_, _) => {})
   }
 
   instant
@@ -56,21 +56,22 @@ pub fn is_off() -> Bool {
 pub fn change<T: Copy + Owned>(apply: pure fn(edit State, Instant) -> T uses nothing) -> T {
   // Each change takes a millisecond of its own, so a burst would otherwise push the clock ahead.
   _ = tasks.sleep(1ms)
-  instant = Time.read_new(Clock.monotonic())
-  save(instant, state => apply(edit state, instant))
+  save(Time.read_new(Clock.monotonic()), apply)
 }
 
-fn save<T: Copy + Owned>(instant: Instant, apply: pure fn(edit State) -> T uses nothing) -> T {
+fn save<T: Copy + Owned>(
+  instant: Instant,
+  apply: pure fn(edit State, Instant) -> T uses nothing,
+) -> T {
   // A save that fails may still reach the disk. So nothing is settled until a later one succeeds,
   // which decides whether this one counts.
   Time.set_settled(none)
-  through: Instant = instant + reservation_ms
   outcome = database.change(rules.no_caller(), (state, tx) => {
     tx.allow_when_full()
-    state.reserve(through)
-    apply(edit state)
+    state.reserve(instant + reservation_ms)
+    apply(edit state, instant)
   })
 
-  Time.set_settled(through)
+  Time.set_settled(instant + reservation_ms)
   outcome
 }
