@@ -81,10 +81,11 @@ The reasons for an error are listed in src/protocol.stet and src/refusal.stet, a
 - `window` is the one that the table above names, `hold_min` and `hold_max` are the shortest and longest holds that meet it, and `hold_last` is the longest that meets any. `can_meet` is `yes` exactly when some length of hold meets a window, or after liftoff, when liftoff was in one.
 - Ending a hold between `hold_min` and `hold_max` puts liftoff in `window`, and ending it after `hold_last` gets it flagged. That's so of the current hold, and of one that's called at any time before `next`.
 - Looking up an instant finds the latest launch that was saved at or before it, and no order changes what's found for an instant before its own.
+- `sample` and `at` answer from that lookup, and only for an instant that the clock has reached and a saved reservation covers. Such an instant keeps its sample through any number of later orders and restarts, whatever the machine's clock reads. That supposes that requests are handled one at a time, and that the store keeps what it has confirmed.
 - No change that the server saves, of any kind, edits a row of the history or an order's outcome, or makes the count jump, except back into a hold.
 
 **Checked as it runs:** a request gets at most one reply, which is no larger than it, and the store refuses a row of the history that isn't after all the others.
 
 **Only tested:**
-- That a past instant gets the very sample that displays were told, and that a confirmed order is kept. This depends on the clock and the disk, so it's tested with displays racing the director, crashes, power cuts, a failing disk and a clock that's set back.
+- That requests are handled one at a time, and that what's saved survives, which the past and a confirmed order both depend on. These are tested with displays racing the director, crashes, power cuts, a failing disk and a clock that's set back.
 - Signatures, reading requests, writing replies, and the console.

@@ -10,12 +10,19 @@ import tasks
 import server/config
 import server/saved_state
 import ./director
+import ./protocol
 import ./state { database }
 import ./talk
 import ./timekeeper { Time }
 
 // `handle` limits the size of a reply, and nothing else sends a datagram.
 claim never uses Udp except [Udp.listen, Udp.receive, Udp.close, talk.handle]
+
+// Every change goes through the timekeeper, and every sample is of an instant that it has settled.
+claim never uses saved_state.Database.change except [timekeeper.now, timekeeper.change]
+claim never uses Time.set_settled except [timekeeper.now, timekeeper.change]
+claim never uses protocol.format_sample except [talk.sample_at]
+claim never uses talk.sample_at except [talk.answer]
 
 data Options is cli.Cli {
   listen: net.Address,  // where displays and the director send their requests

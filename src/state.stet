@@ -74,6 +74,8 @@ fn follows_on(was: Reading, next: Reading) -> Bool {
 }
 
 pub fn State.reserve(edit self, through: Instant) {
+  claim identical(self, State { ..old self, reserved_through: max(old @reserved_through, through) })
+
   @reserved_through = max(@reserved_through, through)
 }
 

@@ -3,11 +3,12 @@ import error
 import keys
 import net
 import tasks
+import server/saved_state
 import ./director
 import ./notation { format_instant }
 import ./protocol { Problem, Request }
 import ./refusal { Refusal }
-import ./state { database, Outcome }
+import ./state { database, Outcome, State }
 import ./timekeeper
 import ./units { Instant }
 
@@ -64,6 +65,9 @@ fn respond(key: keys.Key, request: Request, size: Size) -> Text {
 }
 
 fn answer(key: keys.Key, request: Request) -> Text {
+  // Only a settled instant is told.
+  claim before sample_at(instant) { last timekeeper.now returned now and instant <= now }
+
   match (request.verb, request.arguments[..]) {
     (:sample, []) => {
       now = timekeeper.now()
@@ -87,6 +91,11 @@ fn answer(key: keys.Key, request: Request) -> Text {
 }
 
 fn obey(signed: director.Signed) -> Outcome {
+  // An order takes effect at an instant that nobody has been told about.
+  claim before State.receive(_, order, instant) {
+    order == signed.order and timekeeper.Time.read_new returned instant
+  }
+
   // Anyone can send a copy of an old order, so don't let that cost a save.
   now = timekeeper.now()
   if database.state().screen(signed.order, now) is some(outcome) { return outcome }
@@ -96,6 +105,14 @@ fn obey(signed: director.Signed) -> Outcome {
 }
 
 fn sample_at(instant: Instant) -> Text {
+  claim any saved_state.Database<State>.state(_) returned saved {
+    if saved.in_force(instant) is some(launch) {
+      succeeds and result == protocol.format_sample(launch.sample(instant))
+    } else {
+      fails
+    }
+  }
+
   launch = database.state().launch_at(instant) else fail Problem.not_started
   protocol.format_sample(launch.sample(instant))
 }

@@ -2,8 +2,12 @@
 // and a reservation that keeps any later run's changes after it. Only settled instants are told.
 //
 // All of this relies on requests being handled one at a time.
+part timekeeper_proofs
+
 import tasks
 import server/rules
+import server/saved_state
+import ./orders { Order }
 import ./range_clock { RangeClock }
 import ./state { database, State }
 import ./units { Instant }
@@ -14,18 +18,39 @@ const reservation_ms = 1000
 pub shared port Time = Timekeeper { read, read_new, is_settled, set_settled }
 
 pub type Timekeeper { clock: RangeClock, settled_through: Instant? = none }
+  claim every method { @clock.latest >= old @clock.latest }
 
-fn Timekeeper.read(edit self, steady: MonotonicTime) -> Instant { @clock.read(steady) }
+fn Timekeeper.read(edit self, steady: MonotonicTime) -> Instant {
+  claim result == @clock.latest
 
-fn Timekeeper.read_new(edit self, steady: MonotonicTime) -> Instant { @clock.read_new(steady) }
+  @clock.read(steady)
+}
+
+fn Timekeeper.read_new(edit self, steady: MonotonicTime) -> Instant {
+  claim result == @clock.latest and result > old @clock.latest
+
+  @clock.read_new(steady)
+}
 
 fn Timekeeper.is_settled(self, instant: Instant) -> Bool {
+  claim if result { instant <= (@settled_through else -1) }
+
   @settled_through is some(through) and instant <= through
 }
 
-fn Timekeeper.set_settled(edit self, through: Instant?) { @settled_through = through }
+fn Timekeeper.set_settled(edit self, through: Instant?) {
+  claim @settled_through == through
+
+  @settled_through = through
+}
 
 pub fn start() -> Timekeeper {
+  claim any saved_state.Database<State>.state(_) returned saved {
+    result.clock.latest >= saved.reserved_through
+  }
+
+  claim result.settled_through is none
+
   reserved = database.state().reserved_through
 
   // After a quick restart, wait out the last reservation, or the clock would be set ahead.
@@ -39,6 +64,11 @@ fn machine_time() -> Instant {
 
 // Returns the present instant once it's settled. Fails if the disk does.
 pub fn now() -> Instant {
+  claim if succeeds {
+    last Time.read returned result
+      and (Time.is_settled(result) returned true or save(result, _) returned _)
+  }
+
   instant = Time.read(Clock.monotonic())
   if not Time.is_settled(instant) {
     save(instant, (_, _) => {})
@@ -54,6 +84,8 @@ pub fn is_off() -> Bool {
 
 // Saves a change, which is given an instant that nobody has been told about.
 pub fn change<T: Copy + Owned>(apply: pure fn(edit State, Instant) -> T uses nothing) -> T {
+  claim before save(instant, _) { last Time.read_new returned instant }
+
   // Each change takes a millisecond of its own, so a burst would otherwise push the clock ahead.
   _ = tasks.sleep(1ms)
   save(Time.read_new(Clock.monotonic()), apply)
@@ -63,10 +95,23 @@ fn save<T: Copy + Owned>(
   instant: Instant,
   apply: pure fn(edit State, Instant) -> T uses nothing,
 ) -> T {
+  claim before saved_state.Database.change {
+    last Time.set_settled(through) returned _ and through is none
+  }
+
+  claim before Time.set_settled(through) {
+    through is none
+      or (through == instant + reservation_ms and saved_state.Database.change returned _)
+  }
+
+  claim if succeeds { saved_state.Database.change returned _ }
+
   // A save that fails may still reach the disk. So nothing is settled until a later one succeeds,
   // which decides whether this one counts.
   Time.set_settled(none)
   outcome = database.change(rules.no_caller(), (state, tx) => {
+    claim state.reserved_through >= instant + reservation_ms
+
     tx.allow_when_full()
     state.reserve(instant + reservation_ms)
     apply(edit state, instant)

@@ -1,0 +1,37 @@
+// Why the past stays as it was told, through any number of orders and restarts.
+part of timekeeper
+
+// What can happen to the clock and the saved state. The machine's clocks may read anything.
+pub type Event =
+  | read(steady: MonotonicTime)
+  | reserve(through: Instant)
+  | order(order: Order, steady: MonotonicTime)
+  | restart(machine_time: Instant, steady: MonotonicTime)
+
+// Plays the events out with the real clock and state. The server never calls this.
+pub fn past_keeps_its_sample(
+  edit state: State,
+  edit clock: RangeClock,
+  past: Instant,
+  events: [Event],
+) -> Bool {
+  // This is what it takes for an instant to be told.
+  require past <= clock.latest and past <= state.reserved_through
+  claim result
+
+  told = state.launch_at(past)?.sample(past)
+  for event in events {
+    invariant past <= clock.latest and past <= state.reserved_through
+    invariant state.in_force(past) == (old state).in_force(past)
+
+    match event {
+      :read(steady) => _ = clock.read(steady)
+      :reserve(through) => state.reserve(through)
+      :order(order, steady) => _ = state.receive(order, clock.read_new(steady))
+      :restart(machine_time, steady) =>
+        clock = RangeClock.new(machine_time, steady, state.reserved_through)
+    }
+  }
+
+  state.launch_at(past)?.sample(past) == told
+}
