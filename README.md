@@ -83,9 +83,11 @@ The reasons for an error are listed in src/protocol.stet and src/refusal.stet, a
 - Looking up an instant finds the latest launch that was saved at or before it, and no order changes what's found for an instant before its own.
 - `sample` and `at` answer from that lookup, and only for an instant that the clock has reached and a saved reservation covers. Such an instant keeps its sample through any number of later orders and restarts, whatever the machine's clock reads. That supposes that requests are handled one at a time, and that the store keeps what it has confirmed.
 - No change that the server saves, of any kind, edits a row of the history or an order's outcome, or makes the count jump, except back into a hold.
+- An order is only carried out if the signature of all its words has passed the library's check under the director's key, and its outcome is only told once the store has confirmed it. That check is the server's only use of the key.
 
 **Checked as it runs:** a request gets at most one reply, which is no larger than it, and the store refuses a row of the history that isn't after all the others.
 
 **Only tested:**
 - That requests are handled one at a time, and that what's saved survives, which the past and a confirmed order both depend on. These are tested with displays racing the director, crashes, power cuts, a failing disk and a clock that's set back.
-- Signatures, reading requests, writing replies, and the console.
+- That a stranger's replies are the same under two keys.
+- Reading requests, writing replies, and the console.

@@ -16,6 +16,19 @@ pub fn key() -> keys.Key {
 
 // The last word is the HMAC-SHA-256, in hex, of the others with one space between each.
 pub fn authenticate(key: keys.Key, words: [Text]) -> Signed fails Problem {
+  // The signature is checked under this key, and covers every word that the order is read from.
+  claim if succeeds {
+    words.size > 0
+      and any keys.verify(used_key, message, _) returned verified {
+        verified is not none
+          and identical(used_key, key)
+          and message == words[..words.size - 1].join(" ").bytes
+      }
+      and any orders.parse_order(parsed) returned order {
+        parsed == words[..words.size - 1] and order == result.order
+      }
+  }
+
   last = words.last() else fail :forbidden
   signature = codec.from_hex(last) else fail :forbidden
   signed_words = words[..words.size - 1]

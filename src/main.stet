@@ -11,7 +11,7 @@ import server/config
 import server/saved_state
 import ./director
 import ./protocol
-import ./state { database }
+import ./state { database, State }
 import ./talk
 import ./timekeeper { Time }
 
@@ -23,6 +23,13 @@ claim never uses saved_state.Database.change except [timekeeper.now, timekeeper.
 claim never uses Time.set_settled except [timekeeper.now, timekeeper.change]
 claim never uses protocol.format_sample except [talk.sample_at]
 claim never uses talk.sample_at except [talk.answer]
+
+// Only a signed order is carried out.
+claim never uses State.receive except [talk.obey]
+
+// The server only tests signatures. It never makes one, or reads the key's text, so no reply can
+// give either away.
+claim never uses Keys except [Keys.get_signing_key, keys.verify]
 
 data Options is cli.Cli {
   listen: net.Address,  // where displays and the director send their requests

@@ -211,6 +211,29 @@ test "only an order that's signed with the director's key counts" {
   })
 }
 
+test "nothing that a stranger is told depends on the key" {
+  with_server(() => {
+    started = direct("start T-00:10:00")
+    text = "2 {instant(started)} resume"
+    probes: List<Text> = [
+      "order x",
+      "order x 00",
+      "order x {text}",
+      "order x {text} {"00".repeat(32)}",
+      signed(text, key: "a stranger's guess at the key"),
+      signed("{text} please", key: "a stranger's guess at the key"),
+      "at x {instant(started)}",
+      "at x {instant(0)}",
+      "status x now",
+    ]
+    first = probes.map(probe => send("stranger", probe))
+    send_sigterm()
+    start(["DIRECTOR_KEY=another key, which is longer than the first one"])
+    expect probes.map(probe => send("stranger", probe)) == first
+    expect send("director", prepare("resume")) == "error x forbidden"
+  })
+}
+
 test "a copy of an order gets the first answer and does nothing, even after a restart" {
   with_server(() => {
     _ = direct("start T-00:10:00")

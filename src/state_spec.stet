@@ -9,7 +9,7 @@ spec fn State.is_due(self, order: Order, now: Instant) -> Bool {
     and 0 <= now - order.issued <= 5000
 }
 
-spec fn State.answer_if_not_due(self, order: Order) -> Outcome {
+pub spec fn State.answer_if_not_due(self, order: Order) -> Outcome {
   match @records.row(order.number) {
     some(record) if record.order == order => record.outcome
     none if order.number == @records.count_in(:all) + 1 => :refused(:expired)

@@ -96,6 +96,14 @@ fn obey(signed: director.Signed) -> Outcome {
     order == signed.order and timekeeper.Time.read_new returned instant
   }
 
+  // The director is only told an outcome that has been saved, or that needs no saving.
+  claim if succeeds {
+    timekeeper.change<Outcome>(_) returned result
+      or any saved_state.Database<State>.state(_) returned saved {
+        result == saved.answer_if_not_due(signed.order)
+      }
+  }
+
   // Anyone can send a copy of an old order, so don't let that cost a save.
   now = timekeeper.now()
   if database.state().screen(signed.order, now) is some(outcome) { return outcome }
