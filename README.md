@@ -77,7 +77,7 @@ The reasons for an error are listed in src/protocol.stet and src/refusal.stet, a
 - A running count stops at each planned hold for just its length, and nowhere else. `plan` and `cancel` add, replace or remove the one hold that they name, and keep every other.
 - An order that's in turn and in time is carried out, unless one of the listed reasons applies, and then it gets that reason. The launch that it saves is the one that the table of commands describes, and nothing else changes: `windows` and `milestone` leave the count alone, and the other commands keep the windows and milestones.
 - A refused order leaves the launch and the milestones as they were. A repeated order gets its first answer, and like one that's late or out of turn, changes nothing.
-- A projected liftoff is flagged exactly when it's outside every window.
+- A projected liftoff is flagged exactly when it's outside every window, and the text of the sample carries that flag.
 - `window` is the one that the table above names, `hold_min` and `hold_max` are the shortest and longest holds that meet it, and `hold_last` is the longest that meets any. `can_meet` is `yes` exactly when some length of hold meets a window, or after liftoff, when liftoff was in one.
 - Ending a hold between `hold_min` and `hold_max` puts liftoff in `window`, and ending it after `hold_last` gets it flagged. That's so of the current hold, and of one that's called at any time before `next`.
 - Looking up an instant finds the latest launch that was saved at or before it, and no order changes what's found for an instant before its own.

@@ -28,3 +28,38 @@ test "windows are sorted, and can't overlap or end before they begin" {
   expect parse("windows {window(2, 1)}") is none
   expect parse("windows 1970-01-01T00:00:04Z") is none
 }
+
+fn command_text(command: Command) -> Text {
+  match command {
+    :start(mark) => "start {notation.format_count(mark)}"
+    :milestone(name, mark) => "milestone {name} {notation.format_count(mark)}"
+    :windows(windows) => "windows {windows.map(each => window(each.opens, each.closes)).join(" ")}"
+    :plan(hold) => "plan {notation.format_count(hold.at)} {notation.format_length(hold.length)}"
+    :cancel(mark) => "cancel {notation.format_count(mark)}"
+    :hold => "hold"
+    :resume(none) => "resume"
+    :resume(some(end)) => "resume {notation.format_instant(end)}"
+    :recycle(name) => "recycle {name}"
+  }
+}
+
+// A name is one word of a request, so it can't have a space in it.
+fn one_word(name: Name) -> Name { name.words().first() else "top" }
+
+test "an order is read as it was written, and not with a word too many" (
+  number: Size,
+  issued: Instant,
+  drawn: Command,
+) {
+  command: Command = match drawn {
+    :milestone(name, mark) => :milestone(one_word(name), mark)
+    :recycle(name) => :recycle(one_word(name))
+    else => drawn
+  }
+
+  text = "{number} {notation.format_instant(issued)} {command_text(command)}"
+  words = text.words().map(word => Text(word))
+  expect parse_order(words) == Order { number, issued, command }
+  expect parse_order(words + ["please"]) is none
+  expect parse_order(words[..each(0..=2)]) is none
+}

@@ -41,6 +41,9 @@ pub fn ok_reply(tag: Tag, fields: Str) -> Text { "ok {tag} {fields}\n" }
 pub fn error_reply(tag: Tag, reason: Str) -> Text { "error {tag} {reason}\n" }
 
 pub fn format_sample(sample: Sample) -> Text {
+  // The flag isn't lost on its way to the display.
+  claim result.contains(if sample.outlook.is_in_window { "in_window=yes" } else { "in_window=no" })
+
   Sample { time, reading, outlook } = sample
   next = reading.next_change.map(change => "{change.kind.name}@{format_instant(change.at)}")
   fields: List<Text> = [
@@ -53,6 +56,8 @@ pub fn format_sample(sample: Sample) -> Text {
     "can_meet={yes_or_no(outlook.can_meet)}",
     format_margin(outlook.margin),
   ]
+  prove fields[5] == if outlook.is_in_window { "in_window=yes" } else { "in_window=no" }
+  proof joined_has(fields, 5)
   fields.join(" ")
 }
 
@@ -73,4 +78,18 @@ pub fn format_clock(is_off: Bool) -> Str {
 
 fn yes_or_no(flag: Bool) -> Str {
   if flag { "yes" } else { "no" }
+}
+
+// Where a field begins once they're joined.
+spec fn offset(fields: [Text], index: Int) -> Int {
+  if index <= 0 { 0 } else { fields.first_items(index).join(" ").size + 1 }
+}
+
+proof fn joined_has(fields: [Text], index: Int) {
+  require 0 <= index < fields.size
+
+  claim appears_at(fields.join(" "), fields[index], offset(fields, index))
+  claim fields.join(" ").contains(fields[index])
+
+  if index < fields.size - 1 { joined_has(fields[..fields.size - 1], index) }
 }

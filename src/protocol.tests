@@ -1,6 +1,8 @@
-import ./countdown { Countdown, Hold }
+import ./countdown { Change, ChangeKind, Countdown, Hold, Reading }
 import ./launch { Launch }
-import ./windows { Window }
+import ./notation
+import ./units { Instant, Length, Mark }
+import ./windows { Outlook, Window }
 
 test "a sample has every field, in order" {
   var countdown = Countdown.new(-60_000)
@@ -23,4 +25,114 @@ test "a sample has every field, in order" {
     "hold_max=00:00:14.000",
     "hold_last=00:00:29.000",
   ]
+}
+
+test "a sample after a liftoff that missed its window has every field too" {
+  var countdown = Countdown.new(-1000)
+  countdown.resume(0, 0)
+  expect format_sample(Launch { countdown }.sample(1000)).words().list() == [
+    "time=1970-01-01T00:00:01.000Z",
+    "count=T+00:00:00.000",
+    "state=running",
+    "next=none",
+    "liftoff=1970-01-01T00:00:01.000Z",
+    "in_window=no",
+    "can_meet=no",
+    "window=none",
+    "hold_min=none",
+    "hold_max=none",
+    "hold_last=none",
+  ]
+}
+
+// ## A display's reading of a sample
+
+fn read_flag(text: Str, yes: Str, no: Str) -> Bool? {
+  if text == yes { true } else if text == no { false } else { none }
+}
+
+fn read_length(text: Str) -> Int? {
+  if text == "00:00:00.000" { 0 } else { try notation.parse_length(text) }
+}
+
+fn read_count(text: Str) -> Int? {
+  if text.strip_prefix("T+") is some(length) {
+    read_length(length)
+  } else {
+    try notation.parse_mark(text)
+  }
+}
+
+fn read_change(text: Str) -> Change? {
+  (kind, at) = text.cut('@')
+  Change { kind: try ChangeKind.from_name(kind), at: try notation.parse_instant(try at) }
+}
+
+fn read_margin(fields: Map<Text, Text>) -> Margin? {
+  (opens, closes) = fields["window"].cut('/')
+  Margin {
+    window: Window {
+      opens: try notation.parse_instant(opens),
+      closes: try notation.parse_instant(try closes),
+    },
+    hold_min: try read_length(fields["hold_min"]),
+    hold_max: try read_length(fields["hold_max"]),
+    hold_last: try read_length(fields["hold_last"]),
+  }
+}
+
+// A reply has no earliest liftoff, so this gives 0 for it.
+fn read_sample(text: Str) -> Sample? {
+  var fields = Map<Text, Text>()
+  for word in text.words() {
+    (name, value) = word.cut('=')
+    fields[name] = try value
+  }
+
+  Sample {
+    time: try notation.parse_instant(fields["time"]),
+    reading: Reading {
+      count: try read_count(fields["count"]),
+      is_running: try read_flag(fields["state"], "running", "holding"),
+      next_change: read_change(fields["next"]),
+      liftoff: try notation.parse_instant(fields["liftoff"]),
+      earliest_liftoff: 0,
+    },
+    outlook: Outlook {
+      is_in_window: try read_flag(fields["in_window"], "yes", "no"),
+      can_meet: try read_flag(fields["can_meet"], "yes", "no"),
+      margin: read_margin(fields),
+    },
+  }
+}
+
+test "a display reads back just the sample that was written" (
+  time: Instant,
+  liftoff: Instant,
+  mark: Mark,
+  next: (ChangeKind, Instant)?,
+  margins: (Window, Length, Length, Length)?,
+) {
+  sample = Sample {
+    time,
+    reading: Reading {
+      count: each(mark, 0, -mark),
+      is_running: each(false, true),
+      next_change: next.map(((kind, at)) => Change { kind, at }),
+      liftoff,
+      earliest_liftoff: 0,
+    },
+    outlook: Outlook {
+      is_in_window: each(false, true),
+      can_meet: each(false, true),
+      margin: margins.map(((window, hold_min, hold_max, hold_last)) => Margin {
+        window,
+        hold_min,
+        hold_max,
+        hold_last,
+      }),
+    },
+  }
+
+  expect read_sample(format_sample(sample)) == sample
 }
