@@ -82,6 +82,7 @@ The reasons for an error are listed in src/protocol.stet and src/refusal.stet, a
 - Ending a hold between `hold_min` and `hold_max` puts liftoff in `window`, and ending it after `hold_last` gets it flagged. That's so of the current hold, and of one that's called at any time before `next`.
 - Looking up an instant finds the latest launch that was saved at or before it, and no order changes what's found for an instant before its own.
 - `sample` and `at` answer from that lookup, and only for an instant that the clock has reached and a saved reservation covers. Such an instant keeps its sample through any number of later orders and restarts, whatever the machine's clock reads. That supposes that requests are handled one at a time, and that the store keeps what it has confirmed.
+- The server's time never goes back, and keeps the pace of the machine's steady clock, except that each order takes a millisecond of its own.
 - No change that the server saves, of any kind, edits a row of the history or an order's outcome, or makes the count jump, except back into a hold.
 - An order is only carried out if the signature of all its words has passed the library's check under the director's key, and its outcome is only told once the store has confirmed it. That check is the server's only use of the key.
 

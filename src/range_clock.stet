@@ -18,6 +18,7 @@ pub fn RangeClock.new(machine_time: Instant, steady: MonotonicTime, latest: Inst
 
 pub fn RangeClock.read(edit self, steady: MonotonicTime) -> Instant {
   claim result >= old @latest and @latest == result
+  claim result == max(old @latest, (old self).steady_time(steady)) and @keeps_setting(old self)
 
   @latest = max(@latest, @set_to + (steady - @set_at).ms())
   @latest
@@ -26,9 +27,19 @@ pub fn RangeClock.read(edit self, steady: MonotonicTime) -> Instant {
 // Returns an instant that nobody has been told about, at which a change can take effect.
 pub fn RangeClock.read_new(edit self, steady: MonotonicTime) -> Instant {
   claim result > old @latest and @latest == result
+  claim result == max(old @latest + 1, (old self).steady_time(steady)) and @keeps_setting(old self)
 
   @latest += 1
   @read(steady)
+}
+
+// The time that the clock was set to, plus all that has passed since.
+pub spec fn RangeClock.steady_time(self, steady: MonotonicTime) -> Int {
+  @set_to + (steady - @set_at).ms()
+}
+
+pub spec fn RangeClock.keeps_setting(self, was: RangeClock) -> Bool {
+  @set_to == was.set_to and @set_at == was.set_at
 }
 
 pub fn is_off(now: Instant, machine_time: Moment) -> Bool {
