@@ -194,6 +194,62 @@ test "a hold that outlasts the window is flagged, with no order given" {
   })
 }
 
+test "a running count is flagged until it's held for the time that it was given" {
+  with_server(() => {
+    base = direct("start T-00:01:00") + 1000
+    opens = base + 90_000
+    _ = direct("windows {instant(opens)}/{instant(opens + 10_000)}")
+    _ = direct("resume {instant(base)}")
+    wait(5s)
+    expect sample().contains("state=running next=liftoff@{instant(base + 60_000)}")
+    expect sample().contains("in_window=no can_meet=yes")
+    expect sample().contains("hold_min=00:00:30.000 hold_max=00:00:40.000 hold_last=00:00:40.000")
+
+    held_at = direct("hold")
+    (length, flag) = each((29_999, "no"), (30_000, "yes"), (40_000, "yes"), (40_001, "no"))
+    _ = direct("resume {instant(held_at + length)}")
+    expect field(sample(), "in_window") == flag
+
+    wait(2m)
+    flown = sample()
+    expect field(flown, "count").starts_with("T+")
+    expect field(flown, "liftoff") == instant(base + 60_000 + length)
+    expect flown.contains("in_window={flag} can_meet={flag} window=none")
+  })
+}
+
+test "a sample says so when the machine's clock is reset, and its count doesn't jump" {
+  with_server(() => {
+    start_running()
+    before = sample()
+    move_clock(each(-1h, 1h))
+    after = sample()
+    expect field(before, "clock") == "ok" and field(after, "clock") == "off"
+    expect field(after, "liftoff") == field(before, "liftoff")
+    expect 0 <= time_of(after) - time_of(before) <= 200
+  })
+}
+
+test "a burst of orders doesn't push the server's time ahead" {
+  with_server(() => {
+    issued = instant(direct("start T-00:10:00"))
+    udp_connect_to("director", 8090)
+    for number in 2..=200 {
+      order = signed("{number} {issued} milestone top T-00:10:00")
+      _ = write_bytes("director", order.pad_end(protocol.min_request_size), 0ms)
+    }
+
+    status = send("display", "status x")
+    expect field(status, "next_order") == "201" and time_of(status) <= checkpoint().at
+  })
+}
+
+test "the largest request is read to its last byte" {
+  with_server(() => {
+    expect send("director", prepare("start T-00:10:00").pad_start(8192)).starts_with("ok x")
+  })
+}
+
 test "only an order that's signed with the director's key counts" {
   with_server(() => {
     text = "1 {field(send("director", "status x"), "time")} start T-00:10:00"
@@ -247,6 +303,15 @@ test "a copy of an order gets the first answer and does nothing, even after a re
     wait(1m)
     expect send("stranger", hold) == answer
     expect field(sample(), "state") == "running"
+  })
+}
+
+test "a copy of an order costs no save" {
+  with_server(() => {
+    order = prepare("start T-00:10:00")
+    answer = send("director", order)
+    set_disk_fault(:error, optional: true)
+    expect send("stranger", order) == answer
   })
 }
 
@@ -306,6 +371,14 @@ test "there's no count before the start, and none is promised for the future" {
     expect field(send("historian", "at x {instant(started)}"), "count") == "T-00:10:00.000"
     expect send("historian", "at x {instant(started + 5000)}") == "error x future"
     expect send("historian", "at x yesterday") == "error x malformed"
+  })
+}
+
+test "the present instant can be looked up, but not the next" {
+  with_server(() => {
+    start_running()
+    expect send("historian", "at x {instant(checkpoint().at)}").starts_with("ok x")
+    expect send("historian", "at x {instant(checkpoint().at + 1)}") == "error x future"
   })
 }
 
@@ -449,5 +522,26 @@ test "the console keeps trying an order, and says when it doesn't know the outco
       },
     )
     expect retried.exit_code == 0 and field(sample(), "state") == "holding"
+  })
+}
+
+test "the console doesn't take a late answer to its status for the answer to its order" {
+  with_server(() => {
+    start_running()
+    wait(2s)
+
+    // The status is sent twice while its reservation is being saved, and both are answered.
+    set_disk_fault(:slow(500ms))
+    refused = run_console("recycle nowhere")
+    expect refused.exit_code == 1 and refused.stderr.contains("no_such_milestone")
+  })
+}
+
+test "the console refuses an order that doesn't fit in a request" {
+  with_server(() => {
+    start_running()
+    windows = List.filled_by(200, i => "{instant(i)}/{instant(i)}").join(" ")
+    refused = run_console("windows {windows}")
+    expect refused.exit_code == 2 and refused.stderr.contains("doesn't fit")
   })
 }
