@@ -89,6 +89,12 @@ pub proof fn liftoff_is_right(countdown: Countdown, now: Instant, later: Instant
   spec then = countdown.read(later)
 
   claim if told.next_change is not none { then.liftoff == told.liftoff }
+
+  // With no set end, it's as if the count resumed now. After zero, it's when the count was zero.
+  claim if told.next_change is none {
+    told.liftoff == if told.is_running { now - told.count } else { told.earliest_liftoff }
+  }
+
   claim if told.next_change is not none and told.count < 0 and later == told.liftoff {
     then.count == 0
   }

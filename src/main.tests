@@ -230,7 +230,7 @@ test "a sample says so when the machine's clock is reset, and its count doesn't 
   })
 }
 
-test "a burst of orders doesn't push the server's time ahead" {
+test "orders that are sent without waiting are all carried out, and the time stays right" {
   with_server(() => {
     issued = instant(direct("start T-00:10:00"))
     udp_connect_to("director", 8090)

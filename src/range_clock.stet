@@ -13,6 +13,8 @@ pub type RangeClock {
 
 // `latest` is the last instant that an earlier run may have given out.
 pub fn RangeClock.new(machine_time: Instant, steady: MonotonicTime, latest: Instant) -> RangeClock {
+  claim result.latest == latest and result.steady_time(steady) == max(machine_time, latest)
+
   RangeClock { set_to: max(machine_time, latest), set_at: steady, latest }
 }
 

@@ -3,7 +3,7 @@
 part of state
 
 // Whether the order has the next number, and was issued in the last five seconds.
-spec fn State.is_due(self, order: Order, now: Instant) -> Bool {
+pub spec fn State.is_due(self, order: Order, now: Instant) -> Bool {
   @records.row(order.number) is none
     and order.number == @records.count_in(:all) + 1
     and 0 <= now - order.issued <= 5000

@@ -101,6 +101,7 @@ fn obey(signed: director.Signed) -> Outcome {
     timekeeper.change<Outcome>(_) returned result
       or any saved_state.Database<State>.state(_) returned saved {
         result == saved.answer_if_not_due(signed.order)
+          and any timekeeper.now() returned now { not saved.is_due(signed.order, now) }
       }
   }
 

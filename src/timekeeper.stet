@@ -18,16 +18,20 @@ const reservation_ms = 1000
 pub shared port Time = Timekeeper { read, read_new, is_settled, set_settled }
 
 pub type Timekeeper { clock: RangeClock, settled_through: Instant? = none }
-  claim every method { @clock.latest >= old @clock.latest }
+  claim every method {
+    @clock.latest >= old @clock.latest and @clock.keeps_setting(old @clock)
+  }
 
 fn Timekeeper.read(edit self, steady: MonotonicTime) -> Instant {
   claim result == @clock.latest
+    and result == max(old @clock.latest, (old @clock).steady_time(steady))
 
   @clock.read(steady)
 }
 
 fn Timekeeper.read_new(edit self, steady: MonotonicTime) -> Instant {
-  claim result == @clock.latest and result > old @clock.latest
+  claim result == @clock.latest
+    and result == max(old @clock.latest + 1, (old @clock).steady_time(steady))
 
   @clock.read_new(steady)
 }
@@ -85,6 +89,9 @@ pub fn is_off() -> Bool {
 // Saves a change, which is given an instant that nobody has been told about.
 pub fn change<T: Copy + Owned>(apply: pure fn(edit State, Instant) -> T uses nothing) -> T {
   claim before save(instant, _) { last Time.read_new returned instant }
+  claim if succeeds {
+    any save<T>(_, _) returned saved { identical(saved, result) }
+  }
 
   // Each change takes a millisecond of its own, so a burst would otherwise push the clock ahead.
   _ = tasks.sleep(1ms)
@@ -104,7 +111,9 @@ fn save<T: Copy + Owned>(
       or (through == instant + reservation_ms and saved_state.Database.change returned _)
   }
 
-  claim if succeeds { saved_state.Database.change returned _ }
+  claim if succeeds {
+    any saved_state.Database<State>.change<T>(_, _, _) returned saved { identical(saved, result) }
+  }
 
   // A save that fails may still reach the disk. So nothing is settled until a later one succeeds,
   // which decides whether this one counts.
