@@ -71,24 +71,42 @@ While the count runs, the margins are for a hold called now. `window` and the ma
 The reasons for an error are listed in src/protocol.stet and src/refusal.stet, and NOTES.md has the finer rules. Replies aren't signed, and anyone who can reach the port may read the count, so keep it on the range's own network.
 
 ## How sure it is
-**Proved,** for every plan and instant:
-- The count stays exactly still during a hold. Between orders, it otherwise moves one millisecond each millisecond.
-- Unless an order comes first, the count stops and starts just when `next` says, and reaches zero at the projected liftoff. That leaves out a hold with no set end, which has neither.
-- A running count stops at each planned hold for just its length, and nowhere else. `plan` and `cancel` add, replace or remove the one hold that they name, and keep every other.
-- An order that's in turn and in time is carried out, unless one of the listed reasons applies, and then it gets that reason. The launch that it saves is the one that the table of commands describes, and nothing else changes: `windows` and `milestone` leave the count alone, and the other commands keep the windows and milestones.
-- A refused order leaves the launch and the milestones as they were. A repeated order gets its first answer, and like one that's late or out of turn, changes nothing.
-- A projected liftoff is flagged exactly when it's outside every window, and the text of the sample carries that flag.
-- `window` is the one that the table above names, `hold_min` and `hold_max` are the shortest and longest holds that meet it, and `hold_last` is the longest that meets any. `can_meet` is `yes` exactly when some length of hold meets a window, or after liftoff, when liftoff was in one.
-- Ending a hold between `hold_min` and `hold_max` puts liftoff in `window`, and ending it after `hold_last` gets it flagged. That's so of the current hold, and of one that's called at any time before `next`.
-- Looking up an instant finds the latest launch that was saved at or before it, and no order changes what's found for an instant before its own.
-- `sample` and `at` answer from that lookup, and only for an instant that the clock has reached and a saved reservation covers. Such an instant keeps its sample through any number of later orders and restarts, whatever the machine's clock reads. That supposes that requests are handled one at a time, and that the store keeps what it has confirmed.
-- The server's time never goes back, and keeps the pace of the machine's steady clock, except that each order takes a millisecond of its own.
-- No change that the server saves, of any kind, edits a row of the history or an order's outcome, or makes the count jump, except back into a hold.
-- An order is only carried out if the signature of all its words has passed the library's check under the director's key, and its outcome is only told once the store has confirmed it. That check is the server's only use of the key.
+### Proved
+The proofs cover every plan, order and instant. They take the word of the store and the other libraries, and say nothing of a request that panics, which gets no reply.
 
-**Checked as it runs:** a request gets at most one reply, which is no larger than it, and the store refuses a row of the history that isn't after all the others.
+**The count**
+- It stays exactly still during a hold. Between orders, it otherwise moves one millisecond each millisecond.
+- A running count stops at each planned hold for just its length, and nowhere else.
+- Unless an order comes first, it stops and starts just when `next` says, and reaches zero at the projected liftoff. In a hold with no set end, that liftoff is the one that `resume` would give now.
+- No change that the server saves makes it jump, except back into a hold.
 
-**Only tested:**
-- That requests are handled one at a time, and that what's saved survives, which the past and a confirmed order both depend on. These are tested with displays racing the director, crashes, power cuts, a failing disk and a clock that's set back.
-- That a stranger's replies are the same under two keys.
-- Reading requests, writing replies, and the console.
+**The windows**
+- A projected liftoff is flagged exactly when it's outside every window, and the sample's text carries that flag.
+- `window` is the one that the table of fields names. `hold_min` and `hold_max` are the shortest and longest holds that meet it, and `hold_last` is the longest that meets any.
+- `can_meet` is `yes` exactly when some length of hold meets a window, or after liftoff, when liftoff was in one.
+- Ending a hold between `hold_min` and `hold_max` puts liftoff in `window`, and ending it after `hold_last` gets it flagged. That's so of the current hold, and of one that's called at any time before `next`. It supposes that no other order comes between.
+
+**Orders,** once they've been read, and if the disk works
+- One that's in turn and in time is carried out, unless a reason to refuse it applies, and then it gets that reason. src/state_spec.stet says when each does.
+- The launch that it saves is the one that the table of commands describes, and nothing else changes. So `windows` and `milestone` leave the count alone, and `plan` and `cancel` keep every hold but the one that they name.
+- A refused order leaves the launch and the milestones as they were. A repeated one gets its first answer, and like one that's late or out of turn, changes nothing.
+- An order is only carried out if the signature of all its words has passed the library's check, and only confirmed once the store has saved it. The server has no other use for the key, so it can't give away a signature.
+
+**The past**
+- Looking up an instant finds the latest launch that was saved at or before it. No change edits a row of the history or an order's outcome.
+- Every sample comes from that lookup, and is only given for an instant that the clock has reached and that the server has reserved on disk.
+- Such an instant keeps its sample through any number of later orders and restarts, whatever the machine's clock reads. This is proved of the real clock and state, taking one event at a time, with a restart that finds all that was saved (src/timekeeper_proofs.stet). That the server runs that way is only tested.
+- The server's time never goes back. It keeps the pace of the machine's steady clock, except that each order takes a millisecond of its own.
+
+### Checked as it runs
+- A request gets at most one reply, and one that's larger than the request isn't sent.
+- The store refuses a row of the history that isn't after all the others.
+
+### Only tested
+- That requests are handled one at a time, and that what's saved survives. The past and a confirmed order both depend on these, so they're tested with displays racing the director, crashes, power cuts, a failing disk and a clock that's set back.
+- Reading requests, and writing replies, apart from the flag. Generated orders and samples are written and read back.
+- That a request gets a reply at all, and for the instant that it asked about.
+- That a wrong signature fails the check, and that a stranger gets the same replies under two keys.
+- The `clock` field, and the console.
+
+Two things are neither proved nor tested, since the simulated disk can't show them: that a save can use the store's spare room when the disk is full, and that orders on a disk which saves in under a millisecond don't push the server's time ahead.
