@@ -56,8 +56,7 @@ pub fn format_sample(sample: Sample) -> Text {
     "can_meet={yes_or_no(outlook.can_meet)}",
     format_margin(outlook.margin),
   ]
-  prove fields[5] == if outlook.is_in_window { "in_window=yes" } else { "in_window=no" }
-  proof joined_has(fields, 5)
+  proof joined_has(fields, 5)  // That's `in_window`.
   fields.join(" ")
 }
 

@@ -114,8 +114,6 @@ pub fn State.receive(edit self, order: Order, now: Instant) -> Outcome {
 
   claim every past: Instant {
     if past < now { @in_force(past) == (old self).in_force(past) }
-  } by {
-    same_rows_are_in_force(old self, self, past)
   }
 
   // An order whose number has been used changes nothing, and one that's carried out uses its

@@ -19,14 +19,3 @@ proof fn latest_row_is_in_force(state: State, instant: Instant) {
 
   if instant > 0 { latest_row_is_in_force(state, instant - 1) }
 }
-
-// Later rows make no difference to an instant.
-proof fn same_rows_are_in_force(before: State, after: State, instant: Instant) {
-  claim if (every from: Instant {
-    if from <= instant { after.history.row(from) == before.history.row(from) }
-  }) {
-    after.in_force(instant) == before.in_force(instant)
-  }
-
-  if instant > 0 { same_rows_are_in_force(before, after, instant - 1) }
-}

@@ -21,7 +21,10 @@ pub fn past_keeps_its_sample(
 
   told = state.launch_at(past)?.sample(past)
   for event in events {
+    // Each order comes after the clock's latest instant, and each restart after the reservation.
     invariant past <= clock.latest and past <= state.reserved_through
+
+    // So no order reaches back to the instant.
     invariant state.in_force(past) == (old state).in_force(past)
 
     match event {
