@@ -545,3 +545,30 @@ test "the console refuses an order that doesn't fit in a request" {
     expect refused.exit_code == 2 and refused.stderr.contains("doesn't fit")
   })
 }
+
+// ## A slow disk
+
+// Runs the scene while displays ask once a second, whether or not they've been answered.
+fn while_polled<T: Owned>(displays: Size, scene: concurrent fn() -> T) -> T {
+  udp_connect_to("wall", 8090)
+  tasks.cancel_when(scene, () => {
+    while tasks.sleep(1s) is :woke {
+      for _ in 0..displays {
+        _ = write_bytes("wall", "sample x".pad_end(protocol.min_request_size), 0ms)
+      }
+    }
+  })
+}
+
+test "the director can call a hold when each save takes over a second" {
+  with_server(() => {
+    start_running()
+    set_disk_fault(:slow(1100ms))
+    held = while_polled(10, () => {
+      wait(3s)
+      run_console("hold")
+    })
+
+    expect held.exit_code == 0 and field(sample(), "state") == "holding"
+  })
+}
