@@ -572,3 +572,28 @@ test "the director can call a hold when each save takes over a second" {
     expect held.exit_code == 0 and field(sample(), "state") == "holding"
   })
 }
+
+// The console waits four seconds for an answer, which may take two saves.
+type SaveMs = Int where 0 <= it <= 1800
+type Displays = Int where 0 <= it <= 10
+type PauseMs = Int where 0 <= it <= 4000
+
+test "however many displays ask, a request only waits for two saves, and a hold gets through" (
+  save_ms: SaveMs,
+  displays: Displays,
+  pause_ms: PauseMs,
+) {
+  with_server(() => {
+    start_running()
+    set_disk_fault(:slow(Duration.from_ms(save_ms)))
+    while_polled(displays, () => {
+      wait(Duration.from_ms(pause_ms))
+      asked_at = checkpoint().at
+      expect sample().starts_with("ok")
+      expect checkpoint().at - asked_at <= 2 * save_ms + 200
+      expect run_console("hold").exit_code == 0
+    })
+
+    expect field(sample(), "state") == "holding"
+  })
+}
