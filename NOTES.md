@@ -29,5 +29,6 @@
 - The count runs on while the server is down, and planned holds begin and end on time.
 - The server takes the machine's time at startup, and ignores later jumps in it. Restart the server to adopt a corrected clock.
 - The server's time never goes back. If the machine's clock is behind what has been told, even by mistake, the server runs on from there with `clock=off`.
-- Displays wait while an order is being saved, and a restart takes up to a second longer so that time can't repeat.
+- Displays wait during each save. Orders get through while a save takes under two seconds, and on a slower disk they may expire.
+- A restart takes about a second longer so that time can't repeat, or up to five if the disk was slow or the machine's clock is behind.
 - While the disk fails, every request that needs a save gets `unavailable`. Samples need one each second.

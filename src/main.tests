@@ -548,16 +548,19 @@ test "the console refuses an order that doesn't fit in a request" {
 
 // ## A slow disk
 
-// Runs the scene while displays ask once a second, whether or not they've been answered.
+// Runs the scene while displays ask once a second for 15 s, whether or not they've been answered.
 fn while_polled<T: Owned>(displays: Size, scene: concurrent fn() -> T) -> T {
   udp_connect_to("wall", 8090)
-  tasks.cancel_when(scene, () => {
-    while tasks.sleep(1s) is :woke {
+  (outcome, _) = tasks.all(scene, () => {
+    for _ in 0..15 {
+      wait(1s)
       for _ in 0..displays {
         _ = write_bytes("wall", "sample x".pad_end(protocol.min_request_size), 0ms)
       }
     }
   })
+
+  outcome
 }
 
 test "the director can call a hold when each save takes over a second" {
@@ -595,5 +598,42 @@ test "however many displays ask, a request only waits for two saves, and a hold 
     })
 
     expect field(sample(), "state") == "holding"
+  })
+}
+
+test "a restart after a slow save waits at most five seconds, and doesn't set the clock ahead" {
+  with_server(() => {
+    start_running()
+    set_disk_fault(:slow(each(2s, 1m)))
+    _ = send("director", prepare("hold"))
+    set_disk_fault(:ok)
+    wait(1m)
+    before = sample()
+    power_loss()
+    restarted_at = checkpoint().at
+    start([])
+    expect time_of(before) < time_of(sample()) <= checkpoint().at <= restarted_at + 5300
+    expect_unchanged(before)
+  })
+}
+
+// The slow save makes the next reservation a long one, which already covers the saves after it.
+test "a hold whose save fails just after a slow spell doesn't contradict a display" {
+  with_server(() => {
+    start_running()
+    set_disk_fault(:slow(2s))
+    _ = direct("milestone top T-00:10:00")
+    set_disk_fault(:ok)
+    _ = direct("milestone top T-00:10:00")
+    hold = prepare("hold")
+    set_disk_fault(:error)
+    expect send("director", hold) == "error x unavailable"
+    expect sample() == "error x unavailable"
+
+    set_disk_fault(:ok)
+    latest = sample()
+    kill()
+    start([])
+    expect_unchanged(latest)
   })
 }

@@ -12,12 +12,29 @@ import ./range_clock { RangeClock }
 import ./state { database, State }
 import ./units { Instant }
 
-// A longer reservation would save less often, but make a restart wait longer.
-const reservation_ms = 1000
+// A reservation should have this long left once it's on disk, so that one save serves all the
+// requests that waited for it. A longer one would save less often, but make a restart wait longer.
+const usable_ms = 1000
 
-pub shared port Time = Timekeeper { read, read_new, is_settled, set_settled }
+// A restart waits out the last reservation, so a long stall of the disk mustn't lead to a long one.
+const max_reservation_ms = 5000
 
-pub type Timekeeper { clock: RangeClock, settled_through: Instant? = none }
+type ReservationMs = Int where usable_ms <= it <= max_reservation_ms
+
+pub shared port Time = Timekeeper {
+  read,
+  read_new,
+  is_settled,
+  set_settled,
+  reservation_ms,
+  allow_for_save,
+}
+
+pub type Timekeeper {
+  clock: RangeClock,
+  settled_through: Instant? = none,
+  next_reservation: ReservationMs = usable_ms,
+}
   claim every method {
     @clock.latest >= old @clock.latest and @clock.keeps_setting(old @clock)
   }
@@ -48,6 +65,13 @@ fn Timekeeper.set_settled(edit self, through: Instant?) {
   @settled_through = through
 }
 
+fn Timekeeper.reservation_ms(self) -> ReservationMs { @next_reservation }
+
+// Supposes that the next save will take as long as this one did.
+fn Timekeeper.allow_for_save(edit self, took: Duration) {
+  @next_reservation = usable_ms + took.ms().clamp(0, max_reservation_ms - usable_ms)
+}
+
 pub fn start() -> Timekeeper {
   claim any saved_state.Database<State>.state(_) returned saved {
     result.clock.latest >= saved.reserved_through
@@ -58,7 +82,7 @@ pub fn start() -> Timekeeper {
   reserved = database.state().reserved_through
 
   // After a quick restart, wait out the last reservation, or the clock would be set ahead.
-  _ = tasks.sleep(Duration.from_ms((reserved - machine_time()).clamp(0, reservation_ms)))
+  _ = tasks.sleep(Duration.from_ms((reserved - machine_time()).clamp(0, max_reservation_ms)))
   Timekeeper { clock: RangeClock.new(machine_time(), Clock.monotonic(), reserved) }
 }
 
@@ -108,7 +132,9 @@ fn save<T: Copy + Owned>(
 
   claim before Time.set_settled(through) {
     through is none
-      or (through == instant + reservation_ms and saved_state.Database.change returned _)
+      or (last Time.reservation_ms returned length
+        and through == instant + length
+        and saved_state.Database.change returned _)
   }
 
   claim if succeeds {
@@ -118,14 +144,20 @@ fn save<T: Copy + Owned>(
   // A save that fails may still reach the disk. So nothing is settled until a later one succeeds,
   // which decides whether this one counts.
   Time.set_settled(none)
+  reservation = Time.reservation_ms()
+  began = Clock.monotonic()
   outcome = database.change(rules.no_caller(), (state, tx) => {
-    claim state.reserved_through >= instant + reservation_ms
+    claim state.reserved_through >= instant + reservation
+    claim state.reserved_through > old state.reserved_through
 
     tx.allow_when_full()
-    state.reserve(instant + reservation_ms)
+
+    // An earlier reservation may go further, but a save that wrote nothing would decide nothing.
+    state.reserve(max(instant + reservation, state.reserved_through + 1))
     apply(edit state, instant)
   })
 
-  Time.set_settled(instant + reservation_ms)
+  Time.allow_for_save(Clock.monotonic() - began)
+  Time.set_settled(instant + reservation)
   outcome
 }
