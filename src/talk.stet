@@ -98,7 +98,7 @@ fn obey(signed: director.Signed) -> Outcome {
 
   // The director is only told an outcome that has been saved, or that needs no saving.
   claim if succeeds {
-    timekeeper.change<Outcome>(_) returned result
+    (timekeeper.change<Outcome>(_) returned result and State.receive(_, _, _) returned result)
       or any saved_state.Database<State>.state(_) returned saved {
         result == saved.answer_if_not_due(signed.order)
           and any timekeeper.now() returned now { not saved.is_due(signed.order, now) }
@@ -110,7 +110,12 @@ fn obey(signed: director.Signed) -> Outcome {
   if database.state().screen(signed.order, now) is some(outcome) { return outcome }
 
   order = signed.order
-  timekeeper.change((state, instant) => state.receive(order, instant))
+  timekeeper.change((state, instant) => {
+    // The outcome is the one in the state that's saved.
+    claim result == state.answer_if_not_due(order)
+
+    state.receive(order, instant)
+  })
 }
 
 fn sample_at(instant: Instant) -> Text {
