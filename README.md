@@ -107,6 +107,6 @@ The proofs cover every plan, order and instant. They take the word of the store 
 - Reading requests, and writing replies, apart from the flag. Generated orders and samples are written and read back.
 - That a request gets a reply at all, and for the instant that it asked about.
 - That a wrong signature fails the check, and that a stranger gets the same replies under two keys.
+- That samples and a hold get through on a slow disk, and on one that has just filled up.
+- That a burst of orders on a fast disk doesn't push the server's time ahead.
 - The `clock` field, and the console.
-
-Two things are neither proved nor tested, since the simulated disk can't show them: that a save can use the store's spare room when the disk is full, and that orders on a disk which saves in under a millisecond don't push the server's time ahead.

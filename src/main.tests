@@ -484,6 +484,22 @@ test "an order that can't be saved isn't confirmed, and can be sent again" {
   })
 }
 
+test "samples and a hold go on when the disk fills up, by using the store's spare room" {
+  with_server(() => {
+    start_running()
+    windows = List.filled_by(50, i => "{instant(i)}/{instant(i)}").join(" ")
+    _ = direct("windows {windows}")
+    scenarios.main_host().edit_disk(disk => { disk.free_bytes = 0 })
+    wait(2s)
+    expect field(sample(), "state") == "running"
+    _ = direct("hold")
+
+    power_loss()
+    start([])
+    expect field(sample(), "state") == "holding"
+  })
+}
+
 // ## The console
 
 fn run_console(words: Str, key: Str = director_key) -> scenarios.CommandResult {
