@@ -6,6 +6,9 @@
 - **Should the count stop by itself when liftoff would miss every window?** It doesn't. The liftoff is flagged, and the director decides.
 - **Who supplies the windows and milestones?** The director does, by the same kind of request as a hold.
 - **What should displays see when the disk fails?** An error. The server couldn't record a hold then, or promise that the past will stay as it was told.
+- **Should the server refuse to start if its machine's clock has leapt ahead?** It can't tell that from having been down, so it starts. With the clock a day fast, a count at T-00:10:00 reads T+23:50:00. Once the clock is corrected, the server stays a day ahead with `clock=off`, and judges the windows by that time. The cure is a new data folder, or a day switched off. It could instead ask the director to confirm a long gap.
+- **Can the range's network be trusted?** It's assumed so. A flood of requests can keep a hold from getting through. Someone who can forge a `status` reply can have the console sign an order for a later time, and deliver it then, though the director was told `expired`. Signed replies and a separate port for orders would change the protocol.
+- **Must a hold work on a full disk, however large the plan?** The store's spare room only takes small saves, and an order saves the whole plan. With 50 windows a hold is saved, and with 100 it gets `unavailable` while the count runs on. Saving just what changed would need a new layout for the data.
 
 ## Rules that must always hold
 1. The count stays exactly still during a hold.
@@ -31,4 +34,5 @@
 - The server's time never goes back. If the machine's clock is behind what has been told, even by mistake, the server runs on from there with `clock=off`.
 - Displays wait during each save. Orders get through while a save takes under two seconds, and on a slower disk they may expire.
 - A restart takes about a second longer so that time can't repeat, or up to five if the disk was slow or the machine's clock is behind.
+- If the history's file is cut short, the server takes that for a crash, and starts from what's left with only a line in its log. The orders in the lost part are gone, as they are if an older copy of the folder is restored.
 - While the disk fails, every request that needs a save gets `unavailable`. Samples need one each second.

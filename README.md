@@ -9,7 +9,9 @@ Build the server and the director's console, and start the server. It keeps its 
     export DIRECTOR_KEY='replace this with a long random secret'
     tmp/main --listen 127.0.0.1:9123 &
 
-Then set up a count and run it:
+After the first run, set `DATA_THERE=1`. The server then refuses to start if its history is missing, where a mistyped `--data` would otherwise begin an empty one.
+
+Set up a count and run it:
 
     console() { tmp/console --server 127.0.0.1:9123 "$@"; }
     console start T-00:10:00
@@ -56,7 +58,7 @@ Times are RFC 3339, to the millisecond. A length is `HH:MM:SS` or `HH:MM:SS.mmm`
 While the count runs, the margins are for a hold called now. `window` and the margins are `none` if no window can be met, and after liftoff.
 
 ### Orders
-`NUMBER` and `ISSUED` are the `next_order` and `time` of a `status` from the last 5 seconds. `SIGNATURE` is the HMAC-SHA-256 of `NUMBER ISSUED COMMAND` under `DIRECTOR_KEY`, in hex. It's always safe to send the same order again, so do that after `unavailable` or no reply.
+`NUMBER` and `ISSUED` are the `next_order` and `time` of a `status` from the last 5 seconds. `SIGNATURE` is the HMAC-SHA-256 of `NUMBER ISSUED COMMAND`, with one space between words, under `DIRECTOR_KEY`, in hex. It's always safe to send the same order again, so do that after `unavailable` or no reply.
 
 | Command | Effect |
 |-|-|
@@ -68,7 +70,7 @@ While the count runs, the margins are for a hold called now. `window` and the ma
 | `milestone NAME COUNT` | Names a count |
 | `recycle NAME` | Returns the count to that earlier milestone, and holds there |
 
-The reasons for an error are listed in src/protocol.stet and src/refusal.stet, and NOTES.md has the finer rules. Replies aren't signed, and anyone who can reach the port may read the count, so keep it on the range's own network.
+The reasons for an error are listed in src/protocol.stet and src/refusal.stet, and NOTES.md has the finer rules. Replies aren't signed, and anyone who can reach the port may read the count, so keep it on the range's own network. Give each server its own key, or an order for one can be copied to another.
 
 ## How sure it is
 ### Proved
@@ -96,7 +98,7 @@ The proofs cover every plan, order and instant. They take the word of the store 
 - Looking up an instant finds the latest launch that was saved at or before it. No change edits a row of the history or an order's outcome.
 - Every sample comes from that lookup, and is only given for an instant that the clock has reached and that the server has reserved on disk.
 - Such an instant keeps its sample through any number of later orders and restarts, whatever the machine's clock reads. This is proved of the real clock and state, taking one event at a time, with a restart that finds all that was saved (src/timekeeper_proofs.stet). That the server runs that way is only tested.
-- The server's time never goes back. It keeps the pace of the machine's steady clock, except that each order takes a millisecond of its own.
+- The server's time never goes back. Between restarts, it keeps the pace of the machine's steady clock, except that each order takes a millisecond of its own.
 
 ### Checked as it runs
 - A request gets at most one reply, and one that's larger than the request isn't sent.
@@ -104,9 +106,10 @@ The proofs cover every plan, order and instant. They take the word of the store 
 
 ### Only tested
 - That requests are handled one at a time, and that what's saved survives. The past and a confirmed order both depend on these, so they're tested with displays racing the director, crashes, power cuts, a failing disk and a clock that's set back.
-- Reading requests, and writing replies, apart from the flag. Generated orders and samples are written and read back.
+- Reading requests, and writing replies, apart from the flag in a sample's text. Generated orders and samples are written and read back.
+- The few lines that join the proved parts: passing an order's change on to the store, and putting a sample's text or an order's outcome in the reply.
 - That a request gets a reply at all, and for the instant that it asked about.
 - That a wrong signature fails the check, and that a stranger gets the same replies under two keys.
 - That samples and a hold get through on a slow disk, and on one that has just filled up.
 - That a burst of orders on a fast disk doesn't push the server's time ahead.
-- The `clock` field, and the console.
+- That the server's time is set from the machine's at startup, the `clock` field, and the console.
