@@ -34,5 +34,5 @@
 - The server's time never goes back. If the machine's clock is behind what has been told, even by mistake, the server runs on from there with `clock=off`.
 - Displays wait during each save. Orders get through while a save takes under two seconds, and on a slower disk they may expire.
 - A restart takes about a second longer so that time can't repeat, or up to five if the disk was slow or the machine's clock is behind.
-- If the history's file is cut short, the server takes that for a crash, and starts from what's left with only a line in its log. The orders in the lost part are gone, as they are if an older copy of the folder is restored.
+- The server refuses a damaged history. But if the file is cut short after a crash, it starts from what's left with only a line in its log. The orders in the lost part are gone, as they are if an older copy of the folder is restored.
 - While the disk fails, every request that needs a save gets `unavailable`. Samples need one each second.
