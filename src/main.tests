@@ -653,3 +653,39 @@ test "a hold whose save fails just after a slow spell doesn't contradict a displ
     expect_unchanged(latest)
   })
 }
+
+// ## A long gap at startup
+
+// Starts the stopped server, and gives it time to listen or to exit.
+fn try_start(flags: Str = "") -> scenarios.HostProcess {
+  server = scenarios.start_command("--listen 127.0.0.1:8090 {flags}")
+  _ = server.wait_for_exit(6s)
+  server
+}
+
+test "a start with the clock a day fast is refused, and does no harm to the count" {
+  with_server(() => {
+    start_running()
+    before = sample()
+    send_sigterm()
+    move_clock(24h)
+    started_at = checkpoint().at
+    refused = try_start()
+    expect sample() == "" and refused.exit_code() == 5
+
+    times = refused.stderr()
+      .words()
+      .filter_map(word => notation.parse_instant(word.trim_chars(ascii_set(",."))))
+    expect times.any(time => (time - started_at).abs() < 1000)
+    expect times.any(time => (time - time_of(before)).abs() < 2000)
+    expect refused.stderr().contains("--confirm-time")
+
+    move_clock(-24h)
+    wait(Duration.from_ms(time_of(before) + 60_000 - checkpoint().at))
+    start([])
+    after = sample()
+    expect field(after, "count").starts_with("T-00:08:59")
+    expect field(after, "liftoff") == field(before, "liftoff") and field(after, "clock") == "ok"
+    expect_unchanged(before)
+  })
+}
