@@ -689,3 +689,50 @@ test "a start with the clock a day fast is refused, and does no harm to the coun
     expect_unchanged(before)
   })
 }
+
+// How far the machine's clock is past the latest time that was told.
+type Gap = seconds_from_limit(Seconds) | minutes(Minutes)
+type Seconds = Int where -60 <= it <= 60
+type Minutes = Int where -3000 <= it <= 3000
+
+fn Gap.ms(self) -> Int {
+  match self {
+    :seconds_from_limit(seconds) => 1_800_000 + seconds * 1000
+    :minutes(minutes) => minutes * 60_000
+  }
+}
+
+fn set_clock(ms: Int) { move_clock(Duration.from_ms(ms - checkpoint().at)) }
+
+data Restart { gap: Gap, loses_power: Bool }
+type Restarts = List<Restart> where it.size <= 5
+
+test "whatever the clock reads at each start, the time leaps by 30 minutes at most" (
+  restarts: Restarts,
+) {
+  with_server(() => {
+    start_running()
+    var told: List<Text> = [sample()]
+    send_sigterm()
+    for restart in restarts {
+      latest = time_of(told[told.size - 1])
+      set_clock(latest + restart.gap.ms())
+      server = try_start()
+      reply = sample()
+      if reply.is_empty() {
+        expect server.exit_code() == 5 and restart.gap.ms() > 1_790_000
+      } else {
+        expect restart.gap.ms() <= 1_810_000
+        expect 0 < time_of(reply) - latest <= max(restart.gap.ms(), 0) + 10_000
+        told.push(reply)
+        if restart.loses_power { power_loss() } else { server.signal(:term) }
+        _ = server.wait_for_exit(1s)
+      }
+    }
+
+    set_clock(time_of(told[told.size - 1]) + 60_000)
+    start([])
+    expect field(sample(), "clock") == "ok"
+    for each_sample in told { expect_unchanged(each_sample) }
+  })
+}
