@@ -6,7 +6,6 @@
 - **Should the count stop by itself when liftoff would miss every window?** It doesn't. The liftoff is flagged, and the director decides.
 - **Who supplies the windows and milestones?** The director does, by the same kind of request as a hold.
 - **What should displays see when the disk fails?** An error. The server couldn't record a hold then, or promise that the past will stay as it was told.
-- **Should the server refuse to start if its machine's clock has leapt ahead?** It can't tell that from having been down, so it starts. With the clock a day fast, a count at T-00:10:00 reads T+23:50:00. Once the clock is corrected, the server stays a day ahead with `clock=off`, and judges the windows by that time. The cure is a new data folder, or a day switched off. It could instead ask the director to confirm a long gap.
 - **Can the range's network be trusted?** It's assumed so. A flood of requests can keep a hold from getting through. Someone who can forge a `status` reply can have the console sign an order for a later time, and deliver it then, though the director was told `expired`. Signed replies and a separate port for orders would change the protocol.
 - **Must a hold work on a full disk, however large the plan?** The store's spare room only takes small saves, and an order saves the whole plan. With 50 windows a hold is saved, and with 100 it gets `unavailable` while the count runs on. Saving just what changed would need a new layout for the data.
 
@@ -18,6 +17,7 @@
 5. The count only stops or starts when the displays were told it would, or when the director says so. It never jumps, except back to a milestone.
 6. Only the director can change the countdown. An order is carried out at most once, and a confirmed one is never lost.
 7. Nobody can use the server to flood someone else: no reply is larger than its request.
+8. The server never takes a leap of more than 30 minutes at startup unless the operator confirms the time.
 
 ## Other rules
 - A data folder has one count, and `start` works once. The count can never be moved forward. For another launch, recycle to a milestone or use a new folder.
@@ -31,6 +31,8 @@
 - An order that's in turn and in time uses up its number, even if it's refused.
 - The count runs on while the server is down, and planned holds begin and end on time.
 - The server takes the machine's time at startup, and ignores later jumps in it. Restart the server to adopt a corrected clock.
+- For the 30 minutes, any answer to `at` or to a signed order counts as telling the present time, since it depends on it. A new folder whose displays have only had `not_started` has told none.
+- A confirmation is for one start. If that run is asked nothing, the next start needs one too.
 - The server's time never goes back. If the machine's clock is behind what has been told, even by mistake, the server runs on from there with `clock=off`.
 - Displays wait during each save. Orders get through while a save takes under two seconds, and on a slower disk they may expire.
 - A restart takes about a second longer so that time can't repeat, or up to five if the disk was slow or the machine's clock is behind.

@@ -11,6 +11,12 @@ Build the server and the director's console, and start the server. It keeps its 
 
 After the first run, set `DATA_THERE=1`. The server then refuses to start if its history is missing, where a mistyped `--data` would otherwise begin an empty one.
 
+The server can't tell a fast clock from a long stop, and its time never goes back. So if the machine's clock is more than 30 minutes (give or take 10 seconds) after the latest time that the folder has told anyone, it refuses to start. It prints both times, changes nothing and exits with 5. A server that sat unasked counts as stopped, and a folder that has told no time always starts. Correct the clock, or if it's right, read the present time from **another** clock and pass that:
+
+    tmp/main --listen 127.0.0.1:9123 --confirm-time 2040-01-08T14:00:00Z &
+
+If that's within 5 minutes of the machine's clock, the server starts on the machine's time, and the count has run on through the gap. Otherwise it refuses again. With no long gap the time is ignored, but one that can't be read always exits with 2. **A clock that's fast by less than 30 minutes isn't caught.**
+
 Set up a count and run it:
 
     console() { tmp/console --server 127.0.0.1:9123 "$@"; }

@@ -1,4 +1,4 @@
-// DIRECTOR_KEY=SECRET countdown --listen HOST:PORT [--data DIR]
+// DIRECTOR_KEY=SECRET countdown --listen HOST:PORT [--data DIR] [--confirm-time TIME]
 //
 // A UDP time server for a launch countdown. README.md describes its protocol.
 import cli
@@ -10,10 +10,12 @@ import tasks
 import server/config
 import server/saved_state
 import ./director
+import ./notation
 import ./protocol
 import ./state { database, State }
 import ./talk
 import ./timekeeper { Time }
+import ./units { Instant }
 
 // `handle` limits the size of a reply, and nothing else sends a datagram.
 claim never uses Udp except [Udp.listen, Udp.receive, Udp.close, talk.handle]
@@ -31,9 +33,17 @@ claim never uses State.receive except [talk.obey]
 // give either away.
 claim never uses Keys except [Keys.get_signing_key, keys.verify]
 
-data Options is cli.Cli {
+data Options {
   listen: net.Address,  // where displays and the director send their requests
   data: cli.File?,      // the folder that holds the history (data by default)
+  confirm_time: Text?,  // the present time by another clock, for a start after a long stop
+}
+
+Options is cli.Cli { confirm_time as "--confirm-time TIME" }
+
+fn Options.confirmed_time(self) -> Instant? {
+  notation.parse_instant(try @confirm_time)
+    else fail config.exit_error(2, "--confirm-time takes a time such as 2040-01-08T15:00:00Z")
 }
 
 fn serve_until_stopped(address: net.Address, key: keys.Key) {
@@ -49,16 +59,17 @@ fn serve_until_stopped(address: net.Address, key: keys.Key) {
   if not was_told_to_stop { fail config.exit_error(1, "the socket failed") }
 }
 
-// The exit code is 2 for a bad setting, 3 if the data is in use, 4 if it's damaged, and 1 for any
-// other failure.
+// The exit code is 2 for a bad setting, 3 if the data is in use, 4 if it's damaged, 5 if the time
+// needs confirming, and 1 for any other failure.
 fn main() {
   system.private_file_modes()
   options = cli.read<Options>("countdown")
+  confirmed = options.confirmed_time()
   key = director.key()
   _serving = serving.begin()
   data: Path = options.data?.path() else "data"
   with saved_state.Store = database.open_in(data, saved_state.Options {}) {
-    with Time = timekeeper.start() {
+    with Time = timekeeper.start(confirmed) {
       database.upkeep().run(() => serve_until_stopped(options.listen, key))
     }
   }

@@ -736,3 +736,88 @@ test "whatever the clock reads at each start, the time leaps by 30 minutes at mo
     for each_sample in told { expect_unchanged(each_sample) }
   })
 }
+
+test "a hold lasts through a stop of 29 minutes, but a start after 31 is refused" {
+  with_server(() => {
+    _ = direct("start T-00:10:00")
+    _ = sample()
+    send_sigterm()
+    wait(29m)
+    start([])
+    expect sample().contains("count=T-00:10:00.000 state=holding")
+    send_sigterm()
+    wait(31m)
+    expect try_start().exit_code() == 5
+  })
+}
+
+fn confirming(offset: Duration) -> Text {
+  "--confirm-time={instant(checkpoint().at + offset.ms())}"
+}
+
+test "after a long stop, the server starts if the time is confirmed to within five minutes" {
+  with_server(() => {
+    start_running()
+    before = sample()
+    send_sigterm()
+    wait(2h)
+    for offset in [-6m, 6m, -301s, 301s] { expect try_start(confirming(offset)).exit_code() == 5 }
+
+    _ = try_start(confirming(each(-4m, -299s, 299s)))
+    asked_at = checkpoint().at
+    after = sample()
+    expect asked_at - 1 <= time_of(after) <= checkpoint().at
+    expect field(after, "count").starts_with("T+01:50:0")
+    expect_unchanged(before)
+  })
+}
+
+test "with no long gap the confirmed time is ignored, unless it can't be read" {
+  with_server(() => {
+    start_running()
+    send_sigterm()
+    wait(1m)
+    for text in ["yesterday", "''", "2027-03-01", "2027-03-01T09:01:00.0001Z"] {
+      expect try_start("--confirm-time {text}").exit_code() == 2
+    }
+
+    _ = try_start(confirming(-24h * 7))
+    expect field(sample(), "clock") == "ok"
+  })
+}
+
+test "a server that sat unasked counts as stopped" {
+  with_server(() => {
+    _ = send("display", "status x")
+    wait(31m)
+    send_sigterm()
+    expect try_start().exit_code() == 5
+  })
+}
+
+test "a folder that has told no time starts after any gap" {
+  with_server(() => {
+    if each(false, true) { expect sample() == "error x not_started" }
+    send_sigterm()
+    move_clock(24h)
+    expect try_start("--confirm-time yesterday").exit_code() == 2
+    _ = try_start()
+    expect field(send("display", "status x"), "clock") == "ok"
+  })
+}
+
+test "a clock that leaps while a start waits out the last reservation is caught" {
+  with_server(() => {
+    start_running()
+    kill()
+    (server, _) = tasks.all(
+      () => try_start(),
+      () => {
+        wait(300ms)
+        move_clock(24h)
+      },
+    )
+
+    expect server.exit_code() == 5
+  })
+}

@@ -70,6 +70,8 @@ fn answer(key: keys.Key, request: Request) -> Text {
 
   match (request.verb, request.arguments[..]) {
     (:sample, []) => {
+      // This tells no time, so a new folder stays new. No order is tried before a reservation.
+      if database.state().reserved_through == 0 { fail Problem.not_started }
       now = timekeeper.now()
       "{sample_at(now)} {clock_field()}"
     }

@@ -5,8 +5,10 @@
 part timekeeper_proofs
 
 import tasks
+import server/config
 import server/rules
 import server/saved_state
+import ./notation { format_instant }
 import ./orders { Order }
 import ./range_clock { RangeClock }
 import ./state { database, State }
@@ -18,6 +20,12 @@ const usable_ms = 1000
 
 // A restart waits out the last reservation, so a long stall of the disk mustn't lead to a long one.
 const max_reservation_ms = 5000
+
+// A longer gap at startup may be a fast clock and not a stop, and the time could never be put back.
+const max_unconfirmed_gap_ms = 30 * 60_000
+
+// How far the time that the operator confirms may be from the machine's.
+const max_confirmation_error_ms = 5 * 60_000
 
 type ReservationMs = Int where usable_ms <= it <= max_reservation_ms
 
@@ -72,18 +80,37 @@ fn Timekeeper.allow_for_save(edit self, took: Duration) {
   @next_reservation = usable_ms + took.ms().clamp(0, max_reservation_ms - usable_ms)
 }
 
-pub fn start() -> Timekeeper {
-  claim any saved_state.Database<State>.state(_) returned saved {
-    result.clock.latest >= saved.reserved_through
+// `confirmed` is the present time by another clock, if the operator gave it.
+pub fn start(confirmed: Instant? = none) -> Timekeeper {
+  claim if succeeds {
+    any saved_state.Database<State>.state(_) returned saved {
+      result.clock.latest >= saved.reserved_through
+    }
   }
 
-  claim result.settled_through is none
+  claim if succeeds { result.settled_through is none }
 
   reserved = database.state().reserved_through
 
   // After a quick restart, wait out the last reservation, or the clock would be set ahead.
   _ = tasks.sleep(Duration.from_ms((reserved - machine_time()).clamp(0, max_reservation_ms)))
-  Timekeeper { clock: RangeClock.new(machine_time(), Clock.monotonic(), reserved) }
+
+  // The machine's clock may be reset at any moment, so one reading is both tested and used.
+  machine = machine_time()
+  steady = Clock.monotonic()
+  is_long_gap = reserved > 0 and machine - reserved > max_unconfirmed_gap_ms
+  is_confirmed = confirmed is some(time) and (time - machine).abs() <= max_confirmation_error_ms
+  if is_long_gap and not is_confirmed { fail config.exit_error(5, explain_gap(machine, reserved)) }
+  Timekeeper { clock: RangeClock.new(machine, steady, reserved) }
+}
+
+fn explain_gap(machine: Instant, reserved: Instant) -> LogLine {
+  var line: LogLine =
+    "this machine's clock reads {format_instant(machine)}, which is over 30 minutes"
+  line.add(" after the latest time that was told, about {format_instant(reserved)}.")
+  line.add(" Correct the clock, or pass --confirm-time with the present time from another clock,")
+  line.add(" which has to be within 5 minutes of this one.")
+  line
 }
 
 fn machine_time() -> Instant {
