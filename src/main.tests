@@ -489,7 +489,7 @@ test "samples and a hold go on when the disk fills up, by using the store's spar
     start_running()
     windows = List.filled_by(50, i => "{instant(i)}/{instant(i)}").join(" ")
     _ = direct("windows {windows}")
-    scenarios.main_host().edit_disk(disk => { disk.free_bytes = 0 })
+    fill_disk()
     wait(2s)
     expect field(sample(), "state") == "running"
     _ = direct("hold")
@@ -497,6 +497,58 @@ test "samples and a hold go on when the disk fills up, by using the store's spar
     power_loss()
     start([])
     expect field(sample(), "state") == "holding"
+  })
+}
+
+// ## A full disk
+
+fn fill_disk() {
+  scenarios.main_host().edit_disk(disk => { disk.free_bytes = 0 })
+}
+
+// Each is a minute long. They're five seconds apart, and end at T-00:00:05.
+fn plan_holds(number: Size) {
+  for i in 1..=number {
+    _ = direct("plan {notation.format_count(-5000 * i)} 00:01:00")
+  }
+}
+
+// One opens every two minutes from now, for a minute. They're written as briefly as they can be.
+fn windows_command(number: Size) -> Text {
+  base = checkpoint().at / 1000 * 1000
+  windows = List.filled_by(number, i => {
+    "{instant(base + i * 120_000)}/{instant(base + i * 120_000 + 60_000)}".replace(".000", "")
+  })
+
+  "windows {windows.join(" ")}"
+}
+
+test "with a large plan and a full disk, the director can hold, resume and recycle" {
+  with_server(() => {
+    for command in ["start T-01:00:00", "milestone top T-01:00:00"] { _ = direct(command) }
+    plan_holds(100)
+    _ = direct(windows_command(160))
+    resumed_at = direct("resume")
+    fill_disk()
+    wait(2s)
+    before = sample()
+    held_at = direct("hold")
+
+    power_loss()
+    start([])
+    held = sample()
+    expect field(held, "state") == "holding"
+    expect field(held, "count") == notation.format_count(held_at - resumed_at - 3_600_000)
+    expect field(held, "liftoff") == instant(time_of(held) + 9_600_000 - (held_at - resumed_at))
+    expect field(held, "window") == field(before, "window")
+    expect_unchanged(before)
+
+    _ = direct("resume")
+    wait(2s)
+    _ = direct("recycle top")
+    recycled = sample()
+    expect recycled.contains("count=T-01:00:00.000 state=holding")
+    expect field(recycled, "liftoff") == instant(time_of(recycled) + 9_600_000)
   })
 }
 
