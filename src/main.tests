@@ -520,7 +520,7 @@ fn windows_command(number: Size) -> Text {
     "{instant(base + i * 120_000)}/{instant(base + i * 120_000 + 60_000)}".replace(".000", "")
   })
 
-  "windows {windows.join(" ")}"
+  "windows {windows.join(" ")}".trim_end()
 }
 
 test "with a large plan and a full disk, the director can hold, resume and recycle" {
@@ -550,6 +550,63 @@ test "with a large plan and a full disk, the director can hold, resume and recyc
     expect recycled.contains("count=T-01:00:00.000 state=holding")
     expect field(recycled, "liftoff") == instant(time_of(recycled) + 9_600_000)
   })
+}
+
+type HoldCount = Int where 0 <= it <= 100
+type WindowCount = Int where 0 <= it <= 192  // No more fit in a request.
+type Step = hold | resume | resume_later | recycle | plan | cancel | windows(WindowCount) | crash
+type Steps = List<Step> where it.size <= 6
+
+test "whatever the plan and the other orders, the director can stop the count on a full disk" (
+  holds: HoldCount,
+  windows: WindowCount,
+  steps: Steps,
+) {
+  with_server(() => {
+    name = "n".repeat(64)
+    for command in ["start T-01:00:00", "milestone {name} T-02:00:00"] { _ = direct(command) }
+    plan_holds(holds)
+    _ = direct(windows_command(windows))
+    _ = direct("resume")
+    fill_disk()
+
+    var told = List<Text>()
+    for step in steps + [Step.hold] {
+      wait(2s)
+      told.push(sample())
+      command: Text = match step {
+        :hold => "hold"
+        :resume => "resume"
+        :resume_later => "resume {instant(checkpoint().at + 3000)}"
+        :recycle => "recycle {name}"
+        :plan => "plan T-00:00:05 00:02:00"
+        :cancel => "cancel T-00:00:05"
+        :windows(number) => windows_command(number)
+        :crash => {
+          power_loss()
+          start([])
+          continue
+        }
+      }
+
+      saved = saved_orders()
+      if send("director", prepare(command)) == "error x unavailable" {
+        expect step is :plan | :cancel | :windows(_)
+        expect saved_orders() == saved
+      }
+    }
+
+    held = sample()
+    power_loss()
+    start([])
+    expect sample().contains("count={field(held, "count")} state=holding next=none")
+    for each_sample in told + [held] { expect_unchanged(each_sample) }
+  })
+}
+
+// All that's on the disk, apart from the reservation.
+fn saved_orders() -> List<scenarios.StoredRow> {
+  scenarios.stored_rows().filter(row => row.table != "reserved_through")
 }
 
 // ## The console
