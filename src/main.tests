@@ -930,3 +930,43 @@ test "a clock that leaps while a start waits out the last reservation is caught"
     expect server.exit_code() == 5
   })
 }
+
+// ## An upgrade
+
+// The first release wrote this folder, and saved the whole launch for every order. It has 160
+// windows, a planned hold, a surprise hold and a recycle.
+const old_files: [(Str, [u8])] = embed "../test/first_layout/data/"
+
+// Requests that it was sent, each followed by its answer.
+const old_answers: Str = embed "../test/first_layout/answers.txt"
+
+fn with_old_folder(scene: fn()) {
+  scenarios.run(
+    main,
+    autostart: false,
+    settings: ["DIRECTOR_KEY={director_key}", "DATA_THERE=1"],
+    () => {
+      for (name, bytes) in old_files { scenarios.write_file("data/{name}", bytes) }
+      scene()
+    },
+  )
+}
+
+fn expect_old_answers() {
+  for pair in old_answers.lines().chunks(2) { expect send("historian", pair[0]) == pair[1] }
+}
+
+test "a folder from the first release has the same past, and gives the same answers to orders" {
+  with_old_folder(() => {
+    expect try_start().exit_code() == 5
+    _ = try_start(confirming(0s))
+    expect field(send("director", "status x"), "next_order") == "9"
+    expect_old_answers()
+
+    resumed_at = direct("resume")
+    power_loss()
+    _ = try_start()
+    expect field(sample(), "liftoff") == instant(resumed_at + 601_000)
+    expect_old_answers()
+  })
+}
