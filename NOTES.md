@@ -7,7 +7,6 @@
 - **Who supplies the windows and milestones?** The director does, by the same kind of request as a hold.
 - **What should displays see when the disk fails?** An error. The server couldn't record a hold then, or promise that the past will stay as it was told.
 - **Can the range's network be trusted?** It's assumed so. A flood of requests can keep a hold from getting through. Someone who can forge a `status` reply can have the console sign an order for a later time, and deliver it then, though the director was told `expired`. Signed replies and a separate port for orders would change the protocol.
-- **Must a hold work on a full disk, however large the plan?** The store's spare room only takes small saves, and an order saves the whole plan. With 50 windows a hold is saved, and with 100 it gets `unavailable` while the count runs on. Saving just what changed would need a new layout for the data.
 
 ## Rules that must always hold
 1. The count stays exactly still during a hold.
@@ -18,6 +17,7 @@
 6. Only the director can change the countdown. An order is carried out at most once, and a confirmed one is never lost.
 7. Nobody can use the server to flood someone else: no reply is larger than its request.
 8. The server never takes a leap of more than 30 minutes at startup unless the operator confirms the time.
+9. The size of the plan never decides whether the director can stop the count.
 
 ## Other rules
 - A data folder has one count, and `start` works once. The count can never be moved forward. For another launch, recycle to a milestone or use a new folder.

@@ -76,6 +76,8 @@ While the count runs, the margins are for a hold called now. `window` and the ma
 | `milestone NAME COUNT` | Names a count |
 | `recycle NAME` | Returns the count to that earlier milestone, and holds there |
 
+On a disk that has just filled, samples, `hold`, `resume` and `recycle` go on with any plan, by using the store's spare room of about 1 MB. Other orders may get `unavailable`, and then change nothing. Once that room is gone, so does everything that needs a save.
+
 The reasons for an error are listed in src/protocol.stet and src/refusal.stet, and NOTES.md has the finer rules. Replies aren't signed, and anyone who can reach the port may read the count, so keep it on the range's own network. Give each server its own key, or an order for one can be copied to another.
 
 ## How sure it is

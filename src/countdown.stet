@@ -53,13 +53,19 @@ fn last_stop(first: Stop, holds: [Hold], now: Instant) -> Stop {
 }
 
 // Where the count stands at one instant.
-data Position {
+pub data Position {
   count: Count,
   resumes: HoldEnd?,  // While the count runs, this is the instant itself.
+} where count < (resumes else 0)
+
+// Where the count last stood. With the planned holds, that's all there is to a countdown.
+pub fn Countdown.origin(self) -> Position { Position { count: @count, resumes: @resumes } }
+
+pub fn Countdown.with_origin(self, origin: Position) -> Countdown {
+  Countdown { ..self, count: origin.count, resumes: origin.resumes }
 }
 
 fn Countdown.position(self, now: Instant) -> Position {
-  claim result.count < (result.resumes else 0)
   claim if @resumes is some(start) {
     place = walk(@count, start, @holds, now)
     result.count == place.count and result.resumes is some(end) and end == place.resumes

@@ -1,13 +1,17 @@
 // All that decides what a display is told.
 part launch_proofs
 
-import ./countdown { Countdown, Reading }
+import ./countdown { Countdown, Position, Reading }
 import ./units { Instant }
 import ./windows { Margin, Outlook, Windows }
 
 pub data Launch { countdown: Countdown, windows: Windows = [] }
 
 pub data Sample { time: Instant, reading: Reading, outlook: Outlook }
+
+pub fn Launch.with_origin(self, origin: Position) -> Launch {
+  Launch { ..self, countdown: @countdown.with_origin(origin) }
+}
 
 pub fn Launch.sample(self, time: Instant) -> Sample {
   claim result.time == time and result.reading == @countdown.read(time)

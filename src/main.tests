@@ -565,8 +565,8 @@ test "whatever the plan and the other orders, the director can stop the count on
   with_server(() => {
     name = "n".repeat(64)
     for command in ["start T-01:00:00", "milestone {name} T-02:00:00"] { _ = direct(command) }
-    plan_holds(holds)
     _ = direct(windows_command(windows))
+    plan_holds(holds)
     _ = direct("resume")
     fill_disk()
 
@@ -967,6 +967,21 @@ test "a folder from the first release has the same past, and gives the same answ
     power_loss()
     _ = try_start()
     expect field(sample(), "liftoff") == instant(resumed_at + 601_000)
+    expect_old_answers()
+  })
+}
+
+test "the director can hold if the first start after the upgrade is on a full disk" {
+  with_old_folder(() => {
+    // That's the spare room.
+    scenarios.write_file("data/state.room", List.filled(1_318_912, u8(0)))
+    fill_disk()
+    _ = try_start(confirming(0s))
+    for command in ["resume", "hold", "recycle top"] { _ = direct(command) }
+
+    power_loss()
+    _ = try_start()
+    expect sample().contains("count=T-00:10:00.000 state=holding")
     expect_old_answers()
   })
 }

@@ -3,7 +3,7 @@ part state_proofs, state_spec
 
 import server/saved_state
 import server/store
-import ./countdown { Countdown, Hold, Reading }
+import ./countdown { Countdown, Hold, Position, Reading }
 import ./launch { Launch }
 import ./orders { Command, Name, Order }
 import ./refusal { Refusal }
@@ -14,8 +14,13 @@ pub type Outcome = carried_out(at: Instant) | refused(Refusal)
 data Record { order: Order, outcome: Outcome }
 
 pub type State {
-  // Each row is in force from its key until the next row's.
+  // Each row is in force from its key until the next row's, apart from any moves in between.
   history: store.Table<Instant, Launch> = store.Table(),
+
+  // The rest of the history, which is where each hold, resume or recycle put the count. These rows
+  // leave out the plan, since a full disk only has room for small saves.
+  moves: store.Table<Instant, Position> = store.Table(),
+
   milestones: store.Table<Name, Mark> = store.Table(),
 
   // A refused order is kept too, or a late copy of it might be carried out after all.
@@ -32,6 +37,7 @@ pub const database = saved_state.Database<State>.new()
 pub State is saved_state.Stored {
   fn rules(before: State, after: State, edit tx: saved_state.Tx) {
     history_is_fixed = after.history.all_old_rows(before.history, _ => false)
+      and after.moves.all_old_rows(before.moves, _ => false)
     kept_history =
       tx.keeps_rule("a row of the history is never changed or removed", history_is_fixed)
     proved require kept_history
@@ -39,21 +45,29 @@ pub State is saved_state.Stored {
     // This rests on the clock, which a proof about one change can't see.
     only_appends = after.history.all_changes(
       before.history,
-      (from, _, _) => before.history.all().from(from).limit(1).count() == 0,
-    )
+      (from, _, _) => before.ends_before(from),
+    ) and after.moves.all_changes(before.moves, (from, _, _) => before.ends_before(from))
     tx.guard_rule("a new row of the history comes after the others", only_appends)
 
     // Otherwise the next run's clock could start before it.
-    is_reserved =
-      after.history.all_changes(before.history, (from, _, _) => from <= after.reserved_through)
+    is_reserved = after.history.all_changes(
+      before.history,
+      (from, _, _) => from <= after.reserved_through,
+    ) and after.moves.all_changes(before.moves, (from, _, _) => from <= after.reserved_through)
     kept_reserved = tx.keeps_rule("a new row of the history is within the reservation", is_reserved)
     proved require kept_reserved
 
-    never_jumps = after.history.all_changes(before.history, (from, _, saved) => {
+    launches_follow_on = after.history.all_changes(before.history, (from, _, saved) => {
       was = before.launch_at(from) else return true
       saved is some(launch) and follows_on(was.countdown.read(from), launch.countdown.read(from))
     })
 
+    moves_follow_on = after.moves.all_changes(before.moves, (from, _, saved) => {
+      was = before.launch_at(from)?.countdown else return true
+      saved is some(origin) and follows_on(was.read(from), was.with_origin(origin).read(from))
+    })
+
+    never_jumps = launches_follow_on and moves_follow_on
     kept_count = tx.keeps_rule("the count never jumps, except back into a hold", never_jumps)
     proved require kept_count
 
@@ -69,6 +83,11 @@ pub State is saved_state.Stored {
   }
 }
 
+fn State.ends_before(self, instant: Instant) -> Bool {
+  @history.all().from(instant).limit(1).count() == 0
+    and @moves.all().from(instant).limit(1).count() == 0
+}
+
 fn follows_on(was: Reading, next: Reading) -> Bool {
   next.count == was.count or (next.count < was.count and not next.is_running)
 }
@@ -79,10 +98,13 @@ pub fn State.reserve(edit self, through: Instant) {
   @reserved_through = max(@reserved_through, through)
 }
 
-// The launch that was saved at that instant, or else the one that was in force just before it.
+// The launch that was saved at that instant, or else the one that was in force just before it, with
+// any move that was made then.
 pub spec fn State.in_force(self, instant: Instant) -> Launch? {
   if @history.row(instant) is some(launch) { return launch }
-  if instant == 0 { none } else { @in_force(instant - 1) }
+  if instant == 0 { return none }
+  earlier = try @in_force(instant - 1)
+  if @moves.row(instant) is some(origin) { earlier.with_origin(origin) } else { earlier }
 }
 
 // Returns none if the count hadn't been started by then.
@@ -90,8 +112,11 @@ pub fn State.launch_at(self, instant: Instant) -> Launch? {
   claim result == @in_force(instant)
 
   proof latest_row_is_in_force(self, instant)
-  var earlier = @history.all().through(instant).reversed()
-  (try earlier.next()).value()
+  var launches = @history.all().through(instant).reversed()
+  launch = try launches.next()
+  var later_moves = @moves.all().after(launch.key()).through(instant).reversed()
+  latest_move = later_moves.next() else return launch.value()
+  launch.value().with_origin(latest_move.value())
 }
 
 pub fn State.next_order(self) -> Int { @records.size() + 1 }
@@ -109,7 +134,10 @@ pub fn State.screen(self, order: Order, now: Instant) -> Outcome? {
 pub fn State.receive(edit self, order: Order, now: Instant) -> Outcome {
   // No order touches the past.
   claim every past: Instant {
-    if past < now { @history.row(past) == (old self).history.row(past) }
+    if past < now {
+      @history.row(past) == (old self).history.row(past)
+        and @moves.row(past) == (old self).moves.row(past)
+    }
   }
 
   claim every past: Instant {
@@ -166,11 +194,11 @@ fn State.carry_out(edit self, command: Command, now: Instant) fails Refusal {
     :windows(windows) => @amend(now, launch => { launch.windows = windows })
     :plan(hold) => @amend(now, launch => launch.countdown.plan_hold(now, hold))
     :cancel(mark) => @amend(now, launch => launch.countdown.cancel_hold(now, mark))
-    :hold => @amend(now, launch => launch.countdown.hold(now))
-    :resume(end) => @amend(now, launch => launch.countdown.resume(now, end else now))
+    :hold => @move_count(now, countdown => countdown.hold(now))
+    :resume(end) => @move_count(now, countdown => countdown.resume(now, end else now))
     :recycle(name) => {
       mark = @milestones.get(name) else fail :no_such_milestone
-      @amend(now, launch => launch.countdown.recycle(now, mark))
+      @move_count(now, countdown => countdown.recycle(now, mark))
     }
   }
 }
@@ -180,4 +208,13 @@ fn State.amend(edit self, now: Instant, make_edit: fn(edit Launch) fails Refusal
   var launch = @launch_at(now) else fail :not_started
   make_edit(edit launch)
   @history.insert(now, launch)
+}
+
+// Like `amend`, for an edit that leaves the plan alone, so only the count has to be saved.
+fn State.move_count(edit self, now: Instant, make_edit: fn(edit Countdown) fails Refusal)
+    fails Refusal {
+  var launch = @launch_at(now) else fail :not_started
+  make_edit(edit launch.countdown)
+  if @history.has(now) { panic("two changes were given the same instant") }
+  @moves.insert(now, launch.countdown.origin())
 }

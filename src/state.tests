@@ -9,6 +9,17 @@ test "an instant gets the latest row that isn't after it" {
   expect state.launch_at(20) == held_at(-2)
 }
 
+test "a move applies to the launch before it, until the next move or launch" {
+  var state = State {}
+  state.history.insert(10, held_at(-1))
+  state.moves.insert(12, held_at(-2).countdown.origin())
+  state.moves.insert(14, held_at(-3).countdown.origin())
+  state.history.insert(20, held_at(-4))
+  for (instant, count) in [(11, -1), (12, -2), (13, -2), (14, -3), (19, -3), (20, -4), (21, -4)] {
+    expect state.launch_at(instant) == held_at(count)
+  }
+}
+
 test "only a milestone can come before the start, and there's only one start" {
   var state = State {}
   expect state.carry_out(:hold, 1) fails :not_started
@@ -32,11 +43,14 @@ test "a return to a milestone leaves earlier instants as they were" {
   }
 }
 
-// Returns the rule that this edit breaks, after a start at the instant 10.
-fn broken_rule(make_edit: fn(edit State)) -> Text? {
+// Returns the rule that this edit breaks, after a start at the instant 10, and a hold at `held`.
+fn broken_rule(held: Instant? = none, make_edit: fn(edit State)) -> Text? {
   var before = State {}
   before.reserve(20)
   _ = before.receive(Order { number: 1, issued: 10, command: :start(-100) }, 10)
+  if held is some(at) {
+    _ = before.receive(Order { number: 2, issued: at, command: :hold }, at)
+  }
 
   var after = copy before, tx = saved_state.fake_tx("", Moment.epoch())
   make_edit(edit after)
@@ -70,4 +84,24 @@ test "the store refuses a jump in the count, unless it's back into a hold" {
   running.countdown.resume(11, 11)
   expect broken_rule(state => state.history.put(11, each(held_at(-99), running)))
     == "the count never jumps, except back into a hold"
+}
+
+test "the store holds a move to the same rules as the rest of the history" {
+  still = held_at(-100).countdown.origin()
+  expect broken_rule(state => state.moves.put(each(11, 20), still)) is none
+  expect broken_rule(state => state.moves.put(each(9, 10), still))
+    == "a new row of the history comes after the others"
+  expect broken_rule(state => state.moves.put(21, still))
+    == "a new row of the history is within the reservation"
+  expect broken_rule(state => state.moves.put(11, held_at(-99).countdown.origin()))
+    == "the count never jumps, except back into a hold"
+}
+
+test "the store refuses a change that rewrites a move, or comes before one" {
+  expect broken_rule(held: 12, state => state.moves.remove(12))
+    == "a row of the history is never changed or removed"
+  expect broken_rule(held: 12, state => state.moves.put(11, held_at(-100).countdown.origin()))
+    == "a new row of the history comes after the others"
+  expect broken_rule(held: 12, state => state.history.put(each(11, 12), held_at(-100)))
+    == "a new row of the history comes after the others"
 }

@@ -7,13 +7,37 @@ spec fn State.has_no_row(self, from: Int, through: Int) -> Bool {
   }
 }
 
+spec fn State.has_no_move(self, from: Int, through: Int) -> Bool {
+  every instant: Instant {
+    if from <= instant <= through { @moves.row(instant) is none }
+  }
+}
+
 proof fn latest_row_is_in_force(state: State, instant: Instant) {
   claim if state.has_no_row(0, instant) { state.in_force(instant) is none }
+
+  // Moves leave the plan alone, so the latest one makes the others irrelevant.
   claim every from: Instant {
     if from <= instant
         and state.history.row(from) is some(launch)
         and state.has_no_row(from + 1, instant) {
-      state.in_force(instant) == launch
+      state.in_force(instant) is some(moved)
+        and moved == launch.with_origin(moved.countdown.origin())
+    }
+  }
+
+  claim every from: Instant {
+    if from <= instant
+        and state.history.row(from) is some(launch)
+        and state.has_no_row(from + 1, instant) {
+      (if state.has_no_move(from + 1, instant) { state.in_force(instant) == launch })
+        and every moved: Instant {
+          if from < moved <= instant
+              and state.moves.row(moved) is some(origin)
+              and state.has_no_move(moved + 1, instant) {
+            state.in_force(instant) == launch.with_origin(origin)
+          }
+        }
     }
   }
 

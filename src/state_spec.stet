@@ -42,7 +42,21 @@ spec fn State.reason_to_refuse(self, command: Command, now: Instant) -> Refusal?
 }
 
 spec fn has_same_plans(before: State, after: State) -> Bool {
-  identical(after.history, before.history) and identical(after.milestones, before.milestones)
+  has_same_history(before, after) and identical(after.milestones, before.milestones)
+}
+
+spec fn has_same_history(before: State, after: State) -> Bool {
+  identical(after.history, before.history) and identical(after.moves, before.moves)
+}
+
+// Whether the command's only row in the history is at `now`. The plan is left out of that for those
+// that have to work on a full disk.
+spec fn saves_one_row(command: Command, now: Instant, before: State, after: State) -> Bool {
+  if command is :hold | :resume(_) | :recycle(_) {
+    identical(after.history, before.history) and after.moves.differs_only_at(before.moves, now)
+  } else {
+    identical(after.moves, before.moves) and after.history.differs_only_at(before.history, now)
+  }
 }
 
 // Whether the command, given at `now`, has had its effect and no other.
@@ -50,12 +64,12 @@ spec fn is_obeyed(command: Command, now: Instant, before: State, after: State) -
   if command is :milestone(name, mark) {
     return after.milestones.row(name) == mark
       and after.milestones.differs_only_at(before.milestones, name)
-      and identical(after.history, before.history)
+      and has_same_history(before, after)
   }
 
-  saved = after.history.row(now) else return false
+  saved = after.in_force(now) else return false
   identical(after.milestones, before.milestones)
-    and after.history.differs_only_at(before.history, now)
+    and saves_one_row(command, now, before, after)
     and if command is :start(mark) {
       stands_at(saved.countdown, now, mark, none)
         and saved.countdown.planned().is_empty()
