@@ -76,7 +76,7 @@ While the count runs, the margins are for a hold called now. `window` and the ma
 | `milestone NAME COUNT` | Names a count |
 | `recycle NAME` | Returns the count to that earlier milestone, and holds there |
 
-On a disk that has just filled, samples, `hold`, `resume` and `recycle` go on with any plan, by using the store's spare room of about 1 MB. Other orders may get `unavailable`, and then change nothing. Once that room is gone, so does everything that needs a save.
+On a disk that has just filled, samples, `hold`, `resume` and `recycle` go on with any plan, by using the store's spare room of about 1 MB. Other orders may get `unavailable`, and then change nothing. Once that room is used up, every request that needs a save gets `unavailable`.
 
 The reasons for an error are listed in src/protocol.stet and src/refusal.stet, and NOTES.md has the finer rules. Replies aren't signed, and anyone who can reach the port may read the count, so keep it on the range's own network. Give each server its own key, or an order for one can be copied to another.
 
@@ -99,6 +99,7 @@ The proofs cover every plan, order and instant. They take the word of the store 
 **Orders,** once they've been read, and if the disk works
 - One that's in turn and in time is carried out, unless a reason to refuse it applies, and then it gets that reason. src/state_spec.stet says when each does.
 - The launch that it saves is the one that the table of commands describes, and nothing else changes. So `windows` and `milestone` leave the count alone, and `plan` and `cancel` keep every hold but the one that they name.
+- `hold`, `resume` and `recycle` add only the count to the history, and no copy of the plan.
 - A refused order leaves the launch and the milestones as they were. A repeated one gets its first answer, and like one that's late or out of turn, changes nothing.
 - An order is only carried out if the signature of all its words has passed the library's check, and only confirmed once the store has saved it. The server has no other use for the key, so it can't give away a signature.
 
@@ -107,6 +108,9 @@ The proofs cover every plan, order and instant. They take the word of the store 
 - Every sample comes from that lookup, and is only given for an instant that the clock has reached and that the server has reserved on disk.
 - Such an instant keeps its sample through any number of later orders and restarts, whatever the machine's clock reads. This is proved of the real clock and state, taking one event at a time, with a restart that finds all that was saved (src/timekeeper_proofs.stet). That the server runs that way is only tested.
 - The server's time never goes back. Between restarts, it keeps the pace of the machine's steady clock, except that each order takes a millisecond of its own.
+
+**Startup**
+- The clock is never set more than 30 minutes past the latest instant that the folder has reserved, unless that's within 5 minutes of the confirmed time, or nothing has been reserved. No other start is refused for its time, and the check saves no change.
 
 ### Checked as it runs
 - A request gets at most one reply, and one that's larger than the request isn't sent.
@@ -118,6 +122,8 @@ The proofs cover every plan, order and instant. They take the word of the store 
 - The few lines that join the proved parts: passing an order's change on to the store, and putting a sample's text or an order's outcome in the reply.
 - That a request gets a reply at all, and for the instant that it asked about.
 - That a wrong signature fails the check, and that a stranger gets the same replies under two keys.
-- That samples and a hold get through on a slow disk, and on one that has just filled up.
+- That samples and a hold get through on a slow disk. That they, `resume` and `recycle` get through on one that has just filled up, with plans of every size.
+- That a folder from the first release opens, with the same past and the same answers to repeated orders.
 - That a burst of orders on a fast disk doesn't push the server's time ahead.
+- That the reservation is within 10 seconds of the latest time that was told, reading `--confirm-time`, and a refusal's exit code and message.
 - That the server's time is set from the machine's at startup, the `clock` field, and the console.

@@ -12,6 +12,7 @@ import server/saved_state
 import ./director
 import ./notation
 import ./protocol
+import ./range_clock
 import ./state { database, State }
 import ./talk
 import ./timekeeper { Time }
@@ -25,6 +26,9 @@ claim never uses saved_state.Database.change except [timekeeper.now, timekeeper.
 claim never uses Time.set_settled except [timekeeper.now, timekeeper.change]
 claim never uses protocol.format_sample except [talk.sample_at]
 claim never uses talk.sample_at except [talk.answer]
+
+// The clock is only set by the function that tests for a leap.
+claim never uses range_clock.RangeClock.new except [timekeeper.start]
 
 // Only a signed order is carried out.
 claim never uses State.receive except [talk.obey]

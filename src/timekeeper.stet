@@ -90,6 +90,24 @@ pub fn start(confirmed: Instant? = none) -> Timekeeper {
 
   claim if succeeds { result.settled_through is none }
 
+  // The time never leaps by over 30 minutes, except to within five of the one that was confirmed.
+  claim if succeeds {
+    any saved_state.Database<State>.state(_) returned saved {
+      last Clock.monotonic returned steady
+        and is_credible(result.clock.steady_time(steady), saved.reserved_through, confirmed)
+    }
+  }
+
+  // No other start is refused.
+  claim if fails {
+    any saved_state.Database<State>.state(_) returned saved {
+      last machine_time returned machine
+        and not is_credible(machine, saved.reserved_through, confirmed)
+    }
+  }
+
+  claim never uses saved_state.Database.change
+
   reserved = database.state().reserved_through
 
   // After a quick restart, wait out the last reservation, or the clock would be set ahead.

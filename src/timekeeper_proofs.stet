@@ -1,5 +1,12 @@
-// Why the past stays as it was told, through any number of orders and restarts.
+// When a run may begin, and why the past stays as it was told through any orders and restarts.
 part of timekeeper
+
+// Whether a run may begin at this time. A folder that has reserved nothing has told no time.
+spec fn is_credible(time: Int, reserved: Instant, confirmed: Instant?) -> Bool {
+  reserved == 0
+    or time <= reserved + 1_800_000
+    or (confirmed is some(other) and other - 300_000 <= time <= other + 300_000)
+}
 
 // What can happen to the clock and the saved state. The machine's clocks may read anything.
 pub type Event =
