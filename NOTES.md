@@ -7,6 +7,7 @@
 - **Who supplies the windows and milestones?** The director does, by the same kind of request as a hold.
 - **What should displays see when the disk fails?** An error. The server couldn't record a hold then, or promise that the past will stay as it was told.
 - **Can the range's network be trusted?** It's assumed so. A flood of requests can keep a hold from getting through. Someone who can forge a `status` reply can have the console sign an order for a later time, and deliver it then, though the director was told `expired`. Signed replies and a separate port for orders would change the protocol.
+- **Must the server be able to save after a *restart* on a full disk?** It usually can, but the store sometimes has to copy the whole history at startup. That fails after a power cut if the history is over the spare room, and now and then after any stop. Every request then gets `unavailable` until space is freed, and nothing is lost. This is taken as "no room at all". But a large plan gets there sooner: the largest takes about 0.3 MB to enter, and each `plan`, `cancel` or `windows` saves it again. The cure would be to set more of the disk aside.
 
 ## Rules that must always hold
 1. The count stays exactly still during a hold.
@@ -38,3 +39,4 @@
 - A restart takes about a second longer so that time can't repeat, or up to five if the disk was slow or the machine's clock is behind.
 - The server refuses a damaged history. But if the file is cut short after a crash, it starts from what's left with only a line in its log. The orders in the lost part are gone, as they are if an older copy of the folder is restored.
 - While the disk fails, every request that needs a save gets `unavailable`. Samples need one each second.
+- Once a `hold`, `resume` or `recycle` has been saved, the first release can't open the folder.

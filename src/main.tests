@@ -604,6 +604,25 @@ test "whatever the plan and the other orders, the director can stop the count on
   })
 }
 
+// The store can't save after this restart until it has room to copy its history. See NOTES.md.
+test "a hold outlasts a power cut on a full disk, even if the history is over the spare room" {
+  with_server(() => {
+    _ = direct("start T-01:00:00")
+    for _ in 0..300 { _ = direct(windows_command(192)) }
+    _ = direct("resume")
+    fill_disk()
+    _ = direct("hold")
+    held = sample()
+
+    power_loss()
+    start([])
+    scenarios.main_host().edit_disk(disk => { disk.free_bytes = 1_000_000_000 })
+    expect becomes_true(1m, () => sample().starts_with("ok"))
+    expect sample().contains("count={field(held, "count")} state=holding")
+    expect_unchanged(held)
+  })
+}
+
 // All that's on the disk, apart from the reservation.
 fn saved_orders() -> List<scenarios.StoredRow> {
   scenarios.stored_rows().filter(row => row.table != "reserved_through")
