@@ -1,12 +1,6 @@
 # Notes
 
 ## Open questions about the spec
-- **Does "a restart" mean the count's or the server's?** Both are covered: the past survives a return to a milestone, and it survives a crash.
-- **Which window does "how much longer the hold can last" mean, when there are several?** A sample gives both answers: for the window that the count is aimed at, and for the last one.
-- **Should the count stop by itself when liftoff would miss every window?** It doesn't. The liftoff is flagged, and the director decides.
-- **Who supplies the windows and milestones?** The director does, by the same kind of request as a hold.
-- **What should displays see when the disk fails?** An error. The server couldn't record a hold then, or promise that the past will stay as it was told.
-- **Can the range's network be trusted?** It's assumed so. A flood of requests can keep a hold from getting through. Someone who can forge a `status` reply can have the console sign an order for a later time, and deliver it then, though the director was told `expired`. Signed replies and a separate port for orders would change the protocol.
 - **Must the server be able to save after a *restart* on a full disk?** It usually can, but the store sometimes has to copy the whole history at startup. That fails after a power cut if the history is over the spare room, and now and then after any stop. Every request then gets `unavailable` until space is freed, and nothing is lost. This is taken as "no room at all". But a large plan gets there sooner: the largest takes about 0.3 MB to enter, and each `plan`, `cancel` or `windows` saves it again. The cure would be to set more of the disk aside.
 
 ## Rules that must always hold
@@ -37,6 +31,15 @@
 - The server's time never goes back. If the machine's clock is behind what has been told, even by mistake, the server runs on from there with `clock=off`.
 - Displays wait during each save. Orders get through while a save takes under two seconds, and on a slower disk they may expire.
 - A restart takes about a second longer so that time can't repeat, or up to five if the disk was slow or the machine's clock is behind.
-- The server refuses a damaged history. But if the file is cut short after a crash, it starts from what's left with only a line in its log. The orders in the lost part are gone, as they are if an older copy of the folder is restored.
 - While the disk fails, every request that needs a save gets `unavailable`. Samples need one each second.
 - Once a `hold`, `resume` or `recycle` has been saved, the first release can't open the folder.
+
+### Decided by the owner
+- "A restart" is both the count's and the server's. The past survives a return to a milestone, and it survives a crash.
+- With several windows, a sample says how much longer the hold can last both for the one that the count is aimed at, and for the last.
+- The count doesn't stop by itself when liftoff would miss every window. The liftoff is flagged, and the director decides.
+- The director supplies the windows and milestones, by the same kind of request as a hold.
+- Displays see an error when the disk fails, since the server couldn't record a hold then, or promise that the past will stay as it was told.
+- The range's network is trusted, so replies are unsigned and orders share the port. A flood could keep a hold from getting through, and a forged `status` reply could get an order signed for a later time.
+- The server refuses a damaged history. But if the file is cut short after a crash, it starts from what's left with only a line in its log. The orders in the lost part are gone, as they are if an older copy of the folder is restored.
+- Digits past a time's ninth decimal are dropped.
