@@ -104,7 +104,7 @@ The proofs cover every plan, order and instant. They take the word of the store 
 - An order is only carried out if the signature of all its words has passed the library's check, and only confirmed once the store has saved it. The server has no other use for the key, so it can't give away a signature.
 
 **The past**
-- Looking up an instant finds the latest launch that was saved at or before it. No change edits a row of the history or an order's outcome.
+- Looking up an instant finds the latest launch that was saved at or before it, with the count where the latest `hold`, `resume` or `recycle` since then put it. No change edits a row of the history or an order's outcome.
 - Every sample comes from that lookup, and is only given for an instant that the clock has reached and that the server has reserved on disk.
 - Such an instant keeps its sample through any number of later orders and restarts, whatever the machine's clock reads. This is proved of the real clock and state, taking one event at a time, with a restart that finds all that was saved (src/timekeeper_proofs.stet). That the server runs that way is only tested.
 - The server's time never goes back. Between restarts, it keeps the pace of the machine's steady clock, except that each order takes a millisecond of its own.
