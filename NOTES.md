@@ -1,28 +1,33 @@
 # Notes
 
 ## Open questions about the spec
-- **Must the server be able to save after a *restart* on a full disk?** It usually can, but the store sometimes has to copy the whole history at startup. That fails after a power cut if the history is over the spare room, and now and then after any stop. Every request then gets `unavailable` until space is freed, and nothing is lost. This is taken as "no room at all". But a large plan gets there sooner: the largest takes about 0.3 MB to enter, and each `plan`, `cancel` or `windows` saves it again. The cure would be to set more of the disk aside.
+None.
 
 ## Rules that must always hold
 1. The count stays exactly still during a hold.
 2. A past instant always maps to the count that was in force then, even after a restart.
 3. A projected liftoff outside an open window is always flagged.
-4. If I end a hold within the time that I was given, liftoff is in the window.
+4. If I end a hold within the time that I was given, liftoff is in the window, with or without an aim.
 5. The count only stops or starts when the displays were told it would, or when the director says so. It never jumps, except back to a milestone.
 6. Only the director can change the countdown. An order is carried out at most once, and a confirmed one is never lost.
 7. Nobody can use the server to flood someone else: no reply is larger than its request.
 8. The server never takes a leap of more than 30 minutes at startup unless the operator confirms the time.
 9. The size of the plan never decides whether the director can stop the count.
+10. With an aim, liftoff is exactly on it whenever the flexible holds ahead allow that, and is otherwise as near as they allow.
+11. A flexible hold stays within its limits, and ends when displays were told, unless the director overrides it.
 
 ## Other rules
 - A data folder has one count, and `start` works once. The count can never be moved forward. For another launch, recycle to a milestone or use a new folder.
 - Only a milestone can be given before `start`. Naming one again moves it.
 - At zero the count runs on as T+. It can't be held then, but it can be recycled, as after a misfire.
-- A `hold` or a `resume` during a planned hold takes the place of what's left of it.
+- A `hold` or a `resume` during a planned hold takes the place of what's left of it, even beyond a flexible hold's limits.
 - After a recycle, the planned holds after the milestone apply again. One at the milestone itself doesn't, since the count is already holding there.
-- There can be 100 planned holds, including those passed, and one for each count. Planning another at the same count replaces it.
+- There can be 100 planned holds, fixed and flexible together, including those passed, and one for each count. Planning another at the same count replaces it.
 - A count or a hold is under 10,000 hours, and a time in a request is in the years 1970 to 8999.
-- The margins and `can_meet` assume that later planned holds last their full length.
+- The margins and `can_meet` judge each length of the current hold by the liftoff that it would really give, under the present aim. With no aim, later holds last their LENGTH, even if a shorter one would meet a window.
+- A flexible hold's length is settled when the count reaches it. No `aim`, `plan` or `cancel` changes it after that, even one in the same millisecond.
+- An aim is accepted even if it's out of reach or outside every window, and the holds follow it, even out of a window.
+- Only `aim none` and a recycle drop the aim. It stays set once its time has passed, and after liftoff, when `aim none` is refused too.
 - An order that's in turn and in time uses up its number, even if it's refused.
 - The count runs on while the server is down, and planned holds begin and end on time.
 - The server takes the machine's time at startup, and ignores later jumps in it. Restart the server to adopt a corrected clock.
@@ -42,4 +47,5 @@
 - Displays see an error when the disk fails, since the server couldn't record a hold then, or promise that the past will stay as it was told.
 - The range's network is trusted, so replies are unsigned and orders share the port. A flood could keep a hold from getting through, and a forged `status` reply could get an order signed for a later time.
 - The server refuses a damaged history. But if the file is cut short after a crash, it starts from what's left with only a line in its log. The orders in the lost part are gone, as they are if an older copy of the folder is restored.
+- A restart on a full disk may leave the server unable to save, since the store sometimes has to copy the whole history at startup. That fails after a power cut if the history is over the spare room, and now and then after any stop. Every request then gets `unavailable` until space is freed, and nothing is lost. A large plan gets there sooner, since each `plan`, `cancel` or `windows` saves it again.
 - Digits past a time's ninth decimal are dropped.
