@@ -1,0 +1,2 @@
+
+774952481 4235 18 2 2339
