@@ -11,7 +11,11 @@ import ./units { Instant, Length, Mark }
 pub const max_holds = 100
 
 // A planned hold. The count stops when it reaches `at`, and goes on by itself after `length`.
-pub data Hold { at: Mark, length: Length }
+// A flexible hold has limits, and may take any length within them to put liftoff on the aim.
+pub data Hold { at: Mark, length: Length, limits: Limits? = none }
+  where (limits?.shortest else length) <= length <= (limits?.longest else length)
+
+pub data Limits { shortest: Length, longest: Length }
 
 type Count = Int where -units.max_length <= it <= units.last_instant + units.max_length
 type HoldEnd = Int where 0 <= it <= units.last_instant + units.max_length

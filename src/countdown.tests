@@ -69,6 +69,21 @@ test "a full plan takes no new hold, but one can be replaced" {
   expect countdown.read(0).liftoff == 1000 + max_holds + 1
 }
 
+fn flexible(at: Mark, length: Length, shortest: Length, longest: Length) -> Hold {
+  Hold { at, length, limits: Limits { shortest, longest } }
+}
+
+test "fixed and flexible holds share the limit, and replace each other" {
+  var countdown = Countdown.new(-1000)
+  for i in 1..=max_holds { countdown.plan_hold(0, Hold { at: -i, length: 1 }) }
+  expect countdown.plan_hold(0, flexible(-500, 5, 2, 9)) fails :too_many_holds
+  countdown.plan_hold(0, flexible(-1, 5, 2, 9))
+  expect countdown.read(0).liftoff == 1000 + max_holds + 4
+  expect countdown.plan_hold(0, Hold { at: -500, length: 1 }) fails :too_many_holds
+  countdown.plan_hold(0, Hold { at: -1, length: 1 })
+  expect countdown.holds.all(hold => hold.limits is none)
+}
+
 // ## A clock that ticks
 // This model moves one millisecond at a time, and learns the future by ticking on.
 

@@ -1,5 +1,5 @@
 // What the director can ask for.
-import ./countdown { Hold }
+import ./countdown { Hold, Limits }
 import ./notation { parse_instant, parse_length, parse_mark }
 import ./units { Instant, Mark }
 import ./windows { Window, Windows }
@@ -41,6 +41,8 @@ fn parse_command(words: [Text]) -> Command? {
     ["windows", ..] => :windows(try parse_windows(words[1..]))
     ["plan", count, length] =>
       :plan(Hold { at: try parse_mark(count), length: try parse_length(length) })
+    ["plan", count, length, shortest, longest] =>
+      :plan(try parse_flexible_hold(count, length, shortest, longest))
     ["cancel", count] => :cancel(try parse_mark(count))
     ["hold"] => :hold
     ["resume"] => :resume(none)
@@ -48,6 +50,13 @@ fn parse_command(words: [Text]) -> Command? {
     ["recycle", name] => :recycle(try Name.of(name))
     else => none
   }
+}
+
+fn parse_flexible_hold(count: Str, usual: Str, shortest: Str, longest: Str) -> Hold? {
+  length = try parse_length(usual)
+  limits = Limits { shortest: try parse_length(shortest), longest: try parse_length(longest) }
+  if not limits.shortest <= length <= limits.longest { return none }
+  Hold { at: try parse_mark(count), length, limits }
 }
 
 // Reads words of the form OPENS/CLOSES. They may come in any order, but mustn't overlap.

@@ -3,7 +3,7 @@ fn parse(text: Str) -> Command? { parse_command(text.words().map(word => Text(wo
 test parse {
   "start T-00:00:02"            => :start(-2000)
   "milestone arm T-00:00:01"    => :milestone("arm", -1000)
-  "plan T-00:00:02 00:00:03"    => :plan(Hold { at: -2000, length: 3000 })
+  "plan T-00:00:02 00:00:03"    => :plan(Hold { at: -2000, length: 3000, limits: none })
   "plan T-00:00:02 00:00:00"    => none
   "cancel T-00:00:02"           => :cancel(-2000)
   "hold"                        => :hold
@@ -14,6 +14,16 @@ test parse {
   "recycle arm"                 => :recycle("arm")
   "windows"                     => :windows([])
   ""                            => none
+}
+
+test "a flexible hold has both limits, and its length is within them" {
+  expect parse("plan T-00:00:09 00:00:03 00:00:02 00:00:04")
+    == :plan(Hold { at: -9000, length: 3000, limits: Limits { shortest: 2000, longest: 4000 } })
+  expect parse("plan T-00:00:09 00:00:03 00:00:03 00:00:03") is not none
+  expect parse("plan T-00:00:09 00:00:03 00:00:03.001 00:00:04") is none
+  expect parse("plan T-00:00:09 00:00:03 00:00:02 00:00:02.999") is none
+  expect parse("plan T-00:00:09 00:00:03 00:00:00 00:00:04") is none
+  expect parse("plan T-00:00:09 00:00:03 00:00:02") is none
 }
 
 fn window(opens: Int, closes: Int) -> Text {
@@ -29,12 +39,18 @@ test "windows are sorted, and can't overlap or end before they begin" {
   expect parse("windows 1970-01-01T00:00:04Z") is none
 }
 
+fn lengths_text(hold: Hold) -> Text {
+  length = notation.format_length(hold.length)
+  limits = hold.limits else return length
+  "{length} {notation.format_length(limits.shortest)} {notation.format_length(limits.longest)}"
+}
+
 fn command_text(command: Command) -> Text {
   match command {
     :start(mark) => "start {notation.format_count(mark)}"
     :milestone(name, mark) => "milestone {name} {notation.format_count(mark)}"
     :windows(windows) => "windows {windows.map(each => window(each.opens, each.closes)).join(" ")}"
-    :plan(hold) => "plan {notation.format_count(hold.at)} {notation.format_length(hold.length)}"
+    :plan(hold) => "plan {notation.format_count(hold.at)} {lengths_text(hold)}"
     :cancel(mark) => "cancel {notation.format_count(mark)}"
     :hold => "hold"
     :resume(none) => "resume"
