@@ -17,6 +17,16 @@ pub data Hold { at: Mark, length: Length, limits: Limits? = none }
 
 pub data Limits { shortest: Length, longest: Length }
 
+pub type Extent = shortest | usual | longest
+
+fn Hold.length_at(self, extent: Extent) -> Length {
+  match extent {
+    :shortest => @limits?.shortest else @length
+    :usual => @length
+    :longest => @limits?.longest else @length
+  }
+}
+
 type Count = Int where -units.max_length <= it <= units.last_instant + units.max_length
 type HoldEnd = Int where 0 <= it <= units.last_instant + units.max_length
 
@@ -29,6 +39,8 @@ pub type Countdown {
 
   // Holds that the count has passed are kept, since they apply again after a return to a milestone.
   holds: List<Hold> = [],
+
+  aim: Instant? = none,  // The liftoff that the flexible holds stretch or shrink to meet.
 }
   claim @holds.size <= max_holds and every i in 1..@holds.size { @holds[i - 1].at < @holds[i].at }
   claim @count < (@resumes else 0)  // Only a count before liftoff can wait for the director.
@@ -39,55 +51,90 @@ pub Countdown is store.Row
 pub fn Countdown.new(count: Mark) -> Countdown { Countdown { count, resumes: none } }
 
 // Returns the last stop that the count has come to by `now`, if it starts from `first`.
-fn last_stop(first: Stop, holds: [Hold], now: Instant) -> Stop {
-  claim walk(first.count, first.resumes, holds, now) == coast(result.count, result.resumes, now)
+fn last_stop(first: Stop, holds: [Hold], aim: Instant?, now: Instant) -> Stop {
+  proved require holds.size <= max_holds
+  claim walk(first.count, first.resumes, holds, aim, now)
+    == coast(result.count, result.resumes, now)
 
   var stop = first
   for index, hold in holds {
-    invariant walk(first.count, first.resumes, holds, now)
-      == walk(stop.count, stop.resumes, holds[index..], now)
+    invariant walk(first.count, first.resumes, holds, aim, now)
+      == walk(stop.count, stop.resumes, holds[index..], aim, now)
 
     if hold.at <= stop.count { continue }
     arrives = stop.resumes + hold.at - stop.count
     if arrives > now { break }
-    stop = Stop { count: hold.at, resumes: arrives + hold.length }
+    length = settle(hold, arrives, holds[index + 1..], aim)
+    stop = Stop { count: hold.at, resumes: arrives + length }
   }
 
   stop
 }
 
-// Where the count stands at one instant.
+// The length that a hold takes if the count reaches it at `arrives`. The later holds are reckoned
+// at their usual lengths, which keeps them in reserve.
+fn settle(hold: Hold, arrives: Instant, later: [Hold], aim: Instant?) -> Length {
+  proved require later.size <= max_holds
+  claim result == settled_length(hold, arrives, later, aim)
+
+  target = aim else return hold.length
+  limits = hold.limits else return hold.length
+  wanted = target - arrives - time_to_liftoff(hold.at, later, :usual)
+  wanted.clamp(limits.shortest, limits.longest)
+}
+
+// Where the count stands at one instant, and what it's aimed at.
 pub data Position {
   count: Count,
   resumes: HoldEnd?,  // While the count runs, this is the instant itself.
+  aim: Instant? = none,
 } where count < (resumes else 0)
 
 // Where the count last stood. With the planned holds, that's all there is to a countdown.
-pub fn Countdown.origin(self) -> Position { Position { count: @count, resumes: @resumes } }
+pub fn Countdown.origin(self) -> Position {
+  Position { count: @count, resumes: @resumes, aim: @aim }
+}
 
 pub fn Countdown.with_origin(self, origin: Position) -> Countdown {
-  Countdown { ..self, count: origin.count, resumes: origin.resumes }
+  Countdown { ..self, count: origin.count, resumes: origin.resumes, aim: origin.aim }
 }
 
 fn Countdown.position(self, now: Instant) -> Position {
+  claim result.aim == @aim
   claim if @resumes is some(start) {
-    place = walk(@count, start, @holds, now)
+    place = walk(@count, start, @holds, @aim, now)
     result.count == place.count and result.resumes is some(end) and end == place.resumes
   } else {
     result.count == @count and result.resumes is none
   }
 
-  resumes = @resumes else return Position { count: @count, resumes: none }
-  stop = last_stop(Stop { count: @count, resumes }, @holds, now)
-  Position { count: stop.count + max(now - stop.resumes, 0), resumes: max(stop.resumes, now) }
+  resumes = @resumes else return @origin()
+  stop = last_stop(Stop { count: @count, resumes }, @holds, @aim, now)
+  Position {
+    count: stop.count + max(now - stop.resumes, 0),
+    resumes: max(stop.resumes, now),
+    aim: @aim,
+  }
 }
 
 // How long the count takes from `count` to liftoff, with the planned holds that are still ahead.
-fn time_to_liftoff(count: Count, holds: [Hold]) -> Int {
+fn time_to_liftoff(count: Count, holds: [Hold], extent: Extent) -> Int {
   proved require holds.size <= max_holds
-  claim result == holding_ahead(count, holds) - count
+  claim result == holding_ahead(count, holds, extent) - count
 
-  holds.sum(hold => if hold.at > count { hold.length } else { 0 }) - count
+  holds.sum(hold => if hold.at > count { hold.length_at(extent) } else { 0 }) - count
+}
+
+// When liftoff is if the count runs from `count` at `resumes`. What one flexible hold can't absorb
+// is left to the next, so between them they get as near to the aim as their limits allow.
+fn Countdown.liftoff_from(self, count: Count, resumes: HoldEnd) -> Int {
+  claim result == projected_liftoff(count, resumes, @holds, @aim)
+
+  aim = @aim else return resumes + time_to_liftoff(count, @holds, :usual)
+  soonest = resumes + time_to_liftoff(count, @holds, :shortest)
+  latest = resumes + time_to_liftoff(count, @holds, :longest)
+  proof extents_are_in_order(count, @holds)
+  aim.clamp(soonest, latest)
 }
 
 pub type ChangeKind = hold | resume | liftoff
@@ -103,13 +150,12 @@ pub data Reading {
 
 pub fn Countdown.read(self, now: Instant) -> Reading {
   position = @position(now)
-  remaining = time_to_liftoff(position.count, @holds)
   Reading {
     count: position.count,
     is_running: position.resumes == now,
     next_change: next_change(position, @holds, now),
-    liftoff: (position.resumes else now) + remaining,
-    earliest_liftoff: now + remaining,
+    liftoff: @liftoff_from(position.count, position.resumes else now),
+    earliest_liftoff: @liftoff_from(position.count, now),
   }
 }
 
@@ -159,7 +205,7 @@ pub fn Countdown.resume(edit self, now: Instant, end: Instant) fails Refusal {
 }
 
 // Returns the count to an earlier point, and holds it there until the director resumes it. This
-// is allowed after zero too, since an engine may fail to light.
+// is allowed after zero too, since an engine may fail to light. It drops the aim.
 pub fn Countdown.recycle(edit self, now: Instant, to: Mark) fails Refusal {
   claim succeeds == (to < (old self).read(now).count)
   claim if succeeds {
@@ -169,6 +215,21 @@ pub fn Countdown.recycle(edit self, now: Instant, to: Mark) fails Refusal {
   if to >= @position(now).count { fail :not_earlier }
   @count = to
   @resumes = none
+  @aim = none
+}
+
+// Sets or drops the aim. Only the holds that the count has yet to reach can change their lengths.
+pub fn Countdown.set_aim(edit self, now: Instant, aim: Instant?) fails Refusal {
+  spec was = (old self).read(now)
+  claim succeeds == (was.count < 0 and (aim else now) >= now)
+  claim @read(now).count == was.count and @read(now).next_change == was.next_change
+
+  position = @position(now)
+  if position.count >= 0 { fail :lifted_off }
+  if aim is some(at) and at < now { fail :in_the_past }
+  @count = position.count
+  @resumes = position.resumes
+  @aim = aim
 }
 
 // Adds a planned hold, in place of any other at the same count.
@@ -192,7 +253,7 @@ pub fn Countdown.plan_hold(edit self, now: Instant, hold: Hold) fails Refusal {
   if hold.at <= position.count { fail :already_passed }
   holds = with_hold(@holds, hold)
   if holds.size > max_holds { fail :too_many_holds }
-  self = Countdown { count: position.count, resumes: position.resumes, holds }
+  self = Countdown { ..self, count: position.count, resumes: position.resumes, holds }
 }
 
 fn with_hold(holds: [Hold], hold: Hold) -> List<Hold> {
@@ -234,7 +295,7 @@ pub fn Countdown.cancel_hold(edit self, now: Instant, at: Mark) fails Refusal {
   if not @holds.any(hold => hold.at == at) { fail :no_such_hold }
   if at <= position.count { fail :already_passed }
   holds = @holds.filter(hold => hold.at != at)
-  self = Countdown { count: position.count, resumes: position.resumes, holds }
+  self = Countdown { ..self, count: position.count, resumes: position.resumes, holds }
 }
 
 pub spec fn Countdown.planned(self) -> [Hold] { @holds }

@@ -84,10 +84,64 @@ test "fixed and flexible holds share the limit, and replace each other" {
   expect countdown.holds.all(hold => hold.limits is none)
 }
 
+// ## The aim
+
+// T-100 ms at the instant 1000. The holds take 20 ms usually, and from 7 to 46 at their limits.
+fn aimed_at(aim: Instant?) -> Countdown {
+  holds: List<Hold> = [
+    flexible(-60, 10, 2, 20),
+    Hold { at: -30, length: 1 },
+    flexible(-10, 9, 4, 25),
+  ]
+  Countdown { count: -100, resumes: 1000, holds, aim }
+}
+
+fn lengths_taken(aim: Instant?) -> Text {
+  counts = List.filled_by(200, i => aimed_at(aim).read(1000 + i).count)
+  lengths = [-60, -30, -10].map(at => counts.count(count => count == at) - 1)
+  liftoff = aimed_at(aim).read(1000).liftoff
+  expect counts[liftoff - 1000] == 0
+  "{lengths.map(length => "{length}").join(" + ")}, liftoff at {liftoff}"
+}
+
+test lengths_taken {
+  none               => "10 + 1 + 9, liftoff at 1120"
+  0                  => "2 + 1 + 4, liftoff at 1107"
+  1106               => "2 + 1 + 4, liftoff at 1107"
+  1108               => "2 + 1 + 5, liftoff at 1108"
+  1112               => "2 + 1 + 9, liftoff at 1112"
+  1120               => "10 + 1 + 9, liftoff at 1120"
+  1130               => "20 + 1 + 9, liftoff at 1130"
+  1131               => "20 + 1 + 10, liftoff at 1131"
+  1147               => "20 + 1 + 25, liftoff at 1146"
+  units.last_instant => "20 + 1 + 25, liftoff at 1146"
+}
+
+test "a hold's length is settled from the millisecond in which the count reaches it" {
+  var countdown = aimed_at(1125)
+  (now, ends) = each((1039, 1050), (1040, 1055), (1054, 1055))
+  match each(0..3) {
+    0 => countdown.set_aim(now, none)
+    1 => countdown.set_aim(now, 1120)
+    else => countdown.plan_hold(now, Hold { at: -5, length: 5 })
+  }
+
+  expect countdown.read(max(now, 1040)).next_change == Change { kind: :resume, at: ends }
+}
+
+test "an aim can be the present instant, and is refused from liftoff on" {
+  var countdown = aimed_at(none)
+  expect countdown.set_aim(1001, 1000) fails :in_the_past
+  expect countdown.set_aim(1120, each(none, 1000, 2000)) fails :lifted_off
+  expect countdown.set_aim(1119, 1119) succeeds
+}
+
 // ## A clock that ticks
 // This model moves one millisecond at a time, and learns the future by ticking on.
 
 type Few = Int where 1 <= it <= 12
+type Give = Int where 0 <= it <= 6
+type Ahead = Int where 0 <= it <= 50
 
 type Step =
   | wait(Few)
@@ -95,13 +149,18 @@ type Step =
   | resume(after: Few?)
   | recycle(before_liftoff: Few)
   | plan(before_liftoff: Few, length: Few)
+  | plan_flexible(before_liftoff: Few, shortest: Few, shrink: Give, stretch: Give)
   | cancel(before_liftoff: Few)
+  | aim(after: Ahead?)
+
+data Planned { length: Int, shortest: Int, longest: Int }
 
 data Ticker {
   now: Int,
   count: Int,
   hold_left: Int?,  // This is 0 while the count runs, and none until the director resumes it.
-  planned: Map<Int, Int> = Map(),
+  planned: Map<Int, Planned> = Map(),
+  aim: Int? = none,
 }
 
 fn Ticker.tick(edit self) {
@@ -113,7 +172,17 @@ fn Ticker.tick(edit self) {
   }
 
   @count += 1
-  if @planned.get(@count) is some(length) { @hold_left = length }
+  if @planned.get(@count) is some(hold) { @hold_left = @choose_length(hold) }
+}
+
+// Tries each length, and takes the one that puts liftoff nearest the aim.
+fn Ticker.choose_length(self, hold: Planned) -> Int {
+  aim = @aim else return hold.length
+  later = @planned.map((at, other) => if at > @count { other.length } else { 0 }).sum()
+  List
+      .filled_by(hold.longest - hold.shortest + 1, i => hold.shortest + i)
+      .min_by(length => (@now + length + later - @count - aim).abs())
+    else panic("a hold has at least one length")
 }
 
 // Returns whether the step is allowed.
@@ -125,8 +194,20 @@ fn Ticker.take_step(edit self, step: Step) -> Bool {
     :recycle(before) if -before < @count => {
       @count = -before
       @hold_left = none
+      @aim = none
     }
-    :plan(before, length) if -before > @count => @planned[-before] = length
+    :plan(before, length) if -before > @count => @planned[-before] = Planned {
+      length,
+      shortest: length,
+      longest: length,
+    }
+    :plan_flexible(before, shortest, shrink, stretch)
+      if -before > @count => @planned[-before] = Planned {
+        length: shortest + shrink,
+        shortest,
+        longest: shortest + shrink + stretch,
+      }
+    :aim(after) if @count < 0 => @aim = after.map(ticks => @now + ticks)
     :cancel(before) if -before > @count => return @planned.swap_remove(-before) is not none
     else => return false
   }
@@ -159,7 +240,10 @@ fn Countdown.take_step(edit self, now: Instant, step: Step) -> Bool {
       :resume(after) => @resume(now, now + (after else 0))
       :recycle(before) => @recycle(now, -before)
       :plan(before, length) => @plan_hold(now, Hold { at: -before, length })
+      :plan_flexible(before, shortest, shrink, stretch) =>
+        @plan_hold(now, flexible(-before, shortest + shrink, shortest, shortest + shrink + stretch))
       :cancel(before) => @cancel_hold(now, -before)
+      :aim(after) => @set_aim(now, after.map(ticks => now + ticks))
     }
   } catch _ {
     return false

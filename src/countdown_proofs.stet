@@ -11,7 +11,7 @@ pub proof fn count_is_still_in_a_hold(countdown: Countdown, now: Instant, later:
   }
 
   if countdown.resumes is some(start) {
-    walk_in_two(countdown.count, start, countdown.holds, now, later)
+    walk_in_two(countdown.count, start, countdown.holds, countdown.aim, now, later)
   }
 }
 
@@ -25,13 +25,14 @@ pub proof fn count_keeps_time(countdown: Countdown, now: Instant, next: Instant)
   claim countdown.read(next).count == told.count + if told.is_running { 1 } else { 0 }
 
   if countdown.resumes is some(start) {
-    place = walk(countdown.count, start, countdown.holds, now)
-    walk_in_two(countdown.count, start, countdown.holds, now, next)
-    walk_to_next_hold(place.count, place.resumes, countdown.holds, next)
+    place = walk(countdown.count, start, countdown.holds, countdown.aim, now)
+    walk_in_two(countdown.count, start, countdown.holds, countdown.aim, now, next)
+    walk_to_next_hold(place.count, place.resumes, countdown.holds, countdown.aim, next)
   }
 }
 
-// A running count stops at each planned hold, for just its length, and stops nowhere else.
+// A running count stops at each planned hold, and nowhere else. A fixed hold lasts just its length,
+// and so does a flexible one if there's no aim. Otherwise it stays within its limits.
 pub proof fn planned_holds_are_kept(countdown: Countdown, now: Instant, next: Instant) {
   require next == now + 1
 
@@ -43,14 +44,18 @@ pub proof fn planned_holds_are_kept(countdown: Countdown, now: Instant, next: In
     if told.is_running and hold.at == then.count {
       then.next_change is some(change)
         and change.kind is :resume
-        and change.at == next + hold.length
+        and if countdown.aim is not none and hold.limits is some(limits) {
+          limits.shortest <= change.at - next <= limits.longest
+        } else {
+          change.at == next + hold.length
+        }
     }
   }
 
   if countdown.resumes is some(start) {
-    place = walk(countdown.count, start, countdown.holds, now)
-    walk_in_two(countdown.count, start, countdown.holds, now, next)
-    walk_to_next_hold(place.count, place.resumes, countdown.holds, next)
+    place = walk(countdown.count, start, countdown.holds, countdown.aim, now)
+    walk_in_two(countdown.count, start, countdown.holds, countdown.aim, now, next)
+    walk_to_next_hold(place.count, place.resumes, countdown.holds, countdown.aim, next)
   }
 }
 
@@ -75,9 +80,9 @@ pub proof fn next_change_is_right(countdown: Countdown, now: Instant, later: Ins
   }
 
   if countdown.resumes is some(start) {
-    place = walk(countdown.count, start, countdown.holds, now)
-    walk_in_two(countdown.count, start, countdown.holds, now, later)
-    walk_to_next_hold(place.count, place.resumes, countdown.holds, later)
+    place = walk(countdown.count, start, countdown.holds, countdown.aim, now)
+    walk_in_two(countdown.count, start, countdown.holds, countdown.aim, now, later)
+    walk_to_next_hold(place.count, place.resumes, countdown.holds, countdown.aim, later)
   }
 }
 
@@ -100,10 +105,10 @@ pub proof fn liftoff_is_right(countdown: Countdown, now: Instant, later: Instant
   }
 
   if countdown.resumes is some(start) {
-    walk_keeps_liftoff(countdown.count, start, countdown.holds, now)
+    walk_keeps_liftoff(countdown.count, start, countdown.holds, countdown.aim, now)
 
     // Both readings project the liftoff that the countdown began with.
-    walk_keeps_liftoff(countdown.count, start, countdown.holds, later)
+    walk_keeps_liftoff(countdown.count, start, countdown.holds, countdown.aim, later)
   }
 }
 
@@ -117,20 +122,50 @@ spec fn coast(count: Int, resumes: Int, now: Int) -> Place {
   Place { count: count + max(now - resumes, 0), resumes: max(resumes, now) }
 }
 
-spec fn walk(count: Int, resumes: Int, holds: [Hold], now: Int) -> Place {
+spec fn walk(count: Int, resumes: Int, holds: [Hold], aim: Int?, now: Int) -> Place {
   claim result.count >= count and result.resumes >= max(resumes, now)
   claim if now <= resumes { result == coast(count, resumes, now) }
   claim if result.count >= 0 { result.resumes == max(resumes, now) }
 
   hold = holds.first() else return coast(count, resumes, now)
-  if hold.at <= count { return walk(count, resumes, holds[1..], now) }
+  if hold.at <= count { return walk(count, resumes, holds[1..], aim, now) }
   arrives = resumes + hold.at - count
   if arrives > now { return coast(count, resumes, now) }
-  walk(hold.at, arrives + hold.length, holds[1..], now)
+  walk(hold.at, arrives + settled_length(hold, arrives, holds[1..], aim), holds[1..], aim, now)
 }
 
-spec fn holding_ahead(count: Int, holds: [Hold]) -> Int {
-  holds.sum(hold => if hold.at > count { hold.length } else { 0 })
+spec fn settled_length(hold: Hold, arrives: Int, later: [Hold], aim: Int?) -> Int {
+  target = aim else return hold.length
+  wanted = target - arrives + hold.at - holding_ahead(hold.at, later, :usual)
+  max(planned_length(hold, :shortest), min(wanted, planned_length(hold, :longest)))
+}
+
+spec fn planned_length(hold: Hold, extent: Extent) -> Int {
+  match (hold.limits, extent) {
+    (some(limits), :shortest) => limits.shortest
+    (some(limits), :longest) => limits.longest
+    else => hold.length
+  }
+}
+
+spec fn holding_ahead(count: Int, holds: [Hold], extent: Extent) -> Int {
+  holds.sum(hold => if hold.at > count { planned_length(hold, extent) } else { 0 })
+}
+
+spec fn projected_liftoff(count: Int, resumes: Int, holds: [Hold], aim: Int?) -> Int {
+  unheld = resumes - count
+  target = aim else return unheld + holding_ahead(count, holds, :usual)
+  soonest = unheld + holding_ahead(count, holds, :shortest)
+  max(soonest, min(target, unheld + holding_ahead(count, holds, :longest)))
+}
+
+proof fn extents_are_in_order(count: Int, holds: [Hold]) {
+  claim 0
+    <= holding_ahead(count, holds, :shortest)
+    <= holding_ahead(count, holds, :usual)
+    <= holding_ahead(count, holds, :longest)
+
+  if holds.size > 0 { extents_are_in_order(count, holds[1..]) }
 }
 
 spec fn in_order(holds: [Hold]) -> Bool {
@@ -148,45 +183,50 @@ proof fn split_at_count(holds: [Hold], at: Int) {
 }
 
 // Starting again from where the count stands makes no difference later.
-proof fn walk_in_two(count: Int, resumes: Int, holds: [Hold], now: Int, later: Int) {
+proof fn walk_in_two(count: Int, resumes: Int, holds: [Hold], aim: Int?, now: Int, later: Int) {
   require now <= later
 
-  spec place = walk(count, resumes, holds, now)
+  spec place = walk(count, resumes, holds, aim, now)
 
-  claim walk(place.count, place.resumes, holds, later) == walk(count, resumes, holds, later)
+  claim walk(place.count, place.resumes, holds, aim, later)
+    == walk(count, resumes, holds, aim, later)
 
   if holds.first() is some(hold) {
-    walk_in_two(count, resumes, holds[1..], now, later)
-    walk_in_two(hold.at, resumes + hold.at - count + hold.length, holds[1..], now, later)
+    walk_in_two(count, resumes, holds[1..], aim, now, later)
+    arrives = resumes + hold.at - count
+    ends = arrives + settled_length(hold, arrives, holds[1..], aim)
+    walk_in_two(hold.at, ends, holds[1..], aim, now, later)
   }
 }
 
-proof fn walk_to_next_hold(count: Int, resumes: Int, holds: [Hold], now: Int) {
-  spec place = walk(count, resumes, holds, now)
+proof fn walk_to_next_hold(count: Int, resumes: Int, holds: [Hold], aim: Int?, now: Int) {
+  spec place = walk(count, resumes, holds, aim, now)
 
   claim if holds.first_where(hold => hold.at > count) is some(hold) {
     arrives = resumes + hold.at - count
     (if now < arrives { place == coast(count, resumes, now) })
       and (if now == arrives {
-        place.count == hold.at and place.resumes == now + hold.length
+        place.count == hold.at and place.resumes == now + settled_length(hold, now, holds, aim)
       })
   } else {
     place == coast(count, resumes, now)
   }
 
-  if holds.size > 0 { walk_to_next_hold(count, resumes, holds[1..], now) }
+  if holds.size > 0 { walk_to_next_hold(count, resumes, holds[1..], aim, now) }
 }
 
-proof fn walk_keeps_liftoff(count: Int, resumes: Int, holds: [Hold], now: Int) {
+proof fn walk_keeps_liftoff(count: Int, resumes: Int, holds: [Hold], aim: Int?, now: Int) {
   require in_order(holds)
 
-  spec place = walk(count, resumes, holds, now)
+  spec place = walk(count, resumes, holds, aim, now)
 
-  claim place.resumes + holding_ahead(place.count, holds) - place.count
-    == resumes + holding_ahead(count, holds) - count
+  claim projected_liftoff(place.count, place.resumes, holds, aim)
+    == projected_liftoff(count, resumes, holds, aim)
 
   if holds.first() is some(hold) {
-    walk_keeps_liftoff(count, resumes, holds[1..], now)
-    walk_keeps_liftoff(hold.at, resumes + hold.at - count + hold.length, holds[1..], now)
+    walk_keeps_liftoff(count, resumes, holds[1..], aim, now)
+    arrives = resumes + hold.at - count
+    ends = arrives + settled_length(hold, arrives, holds[1..], aim)
+    walk_keeps_liftoff(hold.at, ends, holds[1..], aim, now)
   }
 }
