@@ -140,15 +140,43 @@ fn Countdown.liftoff_from(self, count: Count, resumes: HoldEnd) -> Int {
 pub type ChangeKind = hold | resume | liftoff
 pub data Change { kind: ChangeKind, at: Int }
 
+pub data Aim {
+  at: Instant,
+
+  // How much longer the current hold, or one called now, can last before liftoff is after the aim.
+  // There's none if it's too late already, or after liftoff.
+  slack: Int?,
+}
+
 pub data Reading {
   count: Int,
   is_running: Bool,
   next_change: Change?,   // There's none after liftoff, or in a hold with no set end.
   liftoff: Int,           // In a hold with no set end, this is the same as `earliest_liftoff`.
   earliest_liftoff: Int,  // When liftoff would be if the current hold ended now.
+  aim: Aim? = none,
+}
+
+// When liftoff would be if the current hold, or one called now, lasted this much longer. It slips
+// with the hold, except that once it's on the aim, it stays there until the slack is used up.
+pub spec fn Reading.liftoff_after(self, length: Int) -> Int {
+  if @aim is some(aim) and aim.slack is some(slack) {
+    if length <= slack { min(@earliest_liftoff + length, aim.at) } else { aim.at + length - slack }
+  } else {
+    @earliest_liftoff + length
+  }
+}
+
+pub spec fn Reading.is_consistent(self) -> Bool {
+  @earliest_liftoff <= @liftoff
+    and if @aim is some(aim) and aim.slack is some(slack) {
+      @earliest_liftoff <= aim.at <= @earliest_liftoff + slack
+    }
 }
 
 pub fn Countdown.read(self, now: Instant) -> Reading {
+  claim result.is_consistent()
+
   position = @position(now)
   Reading {
     count: position.count,
@@ -156,7 +184,15 @@ pub fn Countdown.read(self, now: Instant) -> Reading {
     next_change: next_change(position, @holds, now),
     liftoff: @liftoff_from(position.count, position.resumes else now),
     earliest_liftoff: @liftoff_from(position.count, now),
+    aim: @aim.map(at => Aim { at, slack: slack_before(at, position.count, @holds, now) }),
   }
+}
+
+fn slack_before(aim: Instant, count: Count, holds: [Hold], now: Instant) -> Int? {
+  proved require holds.size <= max_holds
+
+  slack = aim - now - time_to_liftoff(count, holds, :shortest)
+  if count < 0 and slack >= 0 { slack } else { none }
 }
 
 fn next_change(position: Position, holds: [Hold], now: Instant) -> Change? {
@@ -195,7 +231,7 @@ pub fn Countdown.resume(edit self, now: Instant, end: Instant) fails Refusal {
     @read(now).count == was.count and @read(end).count == was.count and @read(end).is_running
   }
 
-  claim if succeeds { @read(now).liftoff == was.earliest_liftoff + (end - now) }
+  claim if succeeds { @read(now).liftoff == was.liftoff_after(end - now) }
 
   position = @position(now)
   if position.resumes == now or position.count >= 0 { fail :not_holding }

@@ -222,6 +222,14 @@ fn Ticker.liftoff(take self) -> Int {
   @now
 }
 
+// Lengthens the hold by a tick at a time, until liftoff is after the aim.
+fn Ticker.slack(self, aim: Int) -> Int? {
+  if @count >= 0 { return none }
+  var length = 0
+  while Ticker { ..self, hold_left: length }.liftoff() <= aim { length += 1 }
+  if length == 0 { none } else { length - 1 }
+}
+
 fn Ticker.next_change(take self) -> Change? {
   if @hold_left is none or @count >= 0 { return none }
   was_running = @hold_left == 0
@@ -265,6 +273,7 @@ test "the countdown agrees with a clock that ticks" (steps: List<Step>) {
         next_change: later.next_change(),
         liftoff: later.liftoff(),
         earliest_liftoff: Ticker { ..later, hold_left: 0 }.liftoff(),
+        aim: later.aim.map(at => Aim { at, slack: later.slack(at) }),
       }
 
       later.tick()

@@ -9,7 +9,7 @@ pub type Windows = List<Window> where every i in 1..it.size { it[i - 1].closes <
 
 // How much longer the current hold can last. While the count runs, it's about a hold called now.
 pub data Margin {
-  window: Window,  // The window that the count is aimed at.
+  window: Window,  // The window that liftoff is in, or else the next, or else the last.
   hold_min: Int,   // Any shorter, and liftoff is before that window.
   hold_max: Int,   // Any longer, and liftoff is after it.
   hold_last: Int,  // Any longer, and liftoff is after every window.
@@ -22,7 +22,7 @@ pub data Outlook {
 }
 
 pub fn assess(windows: Windows, reading: Reading) -> Outlook {
-  proved require reading.earliest_liftoff <= reading.liftoff
+  proved require reading.is_consistent()
   spec earliest = reading.earliest_liftoff
 
   claim result.is_in_window == is_open(windows, reading.liftoff)
@@ -37,16 +37,17 @@ pub fn assess(windows: Windows, reading: Reading) -> Outlook {
   claim if result.margin is some(margin) {
     windows.has(margin.window)
       and 0 <= margin.hold_min <= margin.hold_max <= margin.hold_last
-      and margin.window.opens <= earliest + margin.hold_min
-      and earliest + margin.hold_max == margin.window.closes
-      and windows.any(window => earliest + margin.hold_last == window.closes)
+      and margin.window.opens <= reading.liftoff_after(margin.hold_min)
+      and reading.liftoff_after(margin.hold_max) == margin.window.closes
+      and windows.any(window => reading.liftoff_after(margin.hold_last) == window.closes)
   }
 
   // The margins are for the right window, and leave out no length of hold that meets it.
   claim if result.margin is some(margin) {
     is_aimed_at(margin.window, windows, reading.liftoff) and every length: Int {
       (margin.hold_min <= length <= margin.hold_max)
-        == (length >= 0 and margin.window.opens <= earliest + length <= margin.window.closes)
+        == (length >= 0
+          and margin.window.opens <= reading.liftoff_after(length) <= margin.window.closes)
     }
   }
 
@@ -54,7 +55,8 @@ pub fn assess(windows: Windows, reading: Reading) -> Outlook {
   claim if reading.count < 0 {
     every window in windows {
       if window.closes >= earliest {
-        result.margin is some(margin) and window.closes <= earliest + margin.hold_last
+        result.margin is some(margin)
+          and window.closes < reading.liftoff_after(margin.hold_last + 1)
       }
     }
   }
@@ -76,10 +78,19 @@ fn find_margin(windows: Windows, reading: Reading) -> Margin? {
   window = windows.first_where(each => reading.liftoff <= each.closes) else last
   Margin {
     window,
-    hold_min: max(window.opens - reading.earliest_liftoff, 0),
-    hold_max: window.closes - reading.earliest_liftoff,
-    hold_last: last.closes - reading.earliest_liftoff,
+    hold_min: max(longest_hold(reading, window.opens - 1) + 1, 0),
+    hold_max: longest_hold(reading, window.closes),
+    hold_last: longest_hold(reading, last.closes),
   }
+}
+
+// The longest hold that has liftoff no later than `limit`. It's negative if there's no such hold.
+fn longest_hold(reading: Reading, limit: Int) -> Int {
+  if reading.aim is some(aim) and aim.slack is some(slack) and limit >= aim.at {
+    return slack + limit - aim.at
+  }
+
+  limit - reading.earliest_liftoff
 }
 
 pub spec fn is_open(windows: [Window], instant: Int) -> Bool {

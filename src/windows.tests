@@ -1,3 +1,5 @@
+import ./countdown { Aim }
+
 // The second window is a single instant.
 const three_windows: Windows = [
   Window { opens: 100, closes: 200 },
@@ -28,6 +30,23 @@ test summary {
   150, 600 => "outside, 250 to 350 for 400, 350 at most"
   500, 600 => "outside, 0 to 0 for 400, 0 at most"
   501, 501 => "outside, missed"
+}
+
+// Liftoff is at 150 if the hold ends now, and on the aim once the hold has made up the difference.
+fn aimed_summary(at: Instant, slack: Int?) -> Text {
+  reading = Reading { ..holding(150, 150), aim: Aim { at, slack } }
+  margin = assess(three_windows, reading).margin else return "missed"
+  "{margin.hold_min} to {margin.hold_max}, {margin.hold_last} at most"
+}
+
+test aimed_summary {
+  149, none => "0 to 50, 350 at most"
+  150, 0    => "0 to 50, 350 at most"
+  150, 30   => "0 to 80, 380 at most"
+  200, 80   => "0 to 80, 380 at most"
+  201, 81   => "0 to 50, 380 at most"
+  500, 380  => "0 to 50, 380 at most"
+  501, 381  => "0 to 50, 350 at most"
 }
 
 test "with no windows, every liftoff is flagged" (liftoff: Instant) {
