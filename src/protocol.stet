@@ -1,4 +1,5 @@
 // Reads requests and writes replies. README.md describes both.
+import ./countdown { Aim }
 import ./launch { Sample }
 import ./notation { format_count, format_instant, format_length }
 import ./windows { Margin }
@@ -46,7 +47,7 @@ pub fn format_sample(sample: Sample) -> Text {
 
   Sample { time, reading, outlook } = sample
   next = reading.next_change.map(change => "{change.kind.name}@{format_instant(change.at)}")
-  fields: List<Text> = [
+  var fields: List<Text> = [
     "time={format_instant(time)}",
     "count={format_count(reading.count)}",
     "state={if reading.is_running { "running" } else { "holding" }}",
@@ -56,6 +57,7 @@ pub fn format_sample(sample: Sample) -> Text {
     "can_meet={yes_or_no(outlook.can_meet)}",
     format_margin(outlook.margin),
   ]
+  if reading.aim is some(aim) { fields.push(format_aim(aim)) }
   proof joined_has(fields, 5)  // That's `in_window`.
   fields.join(" ")
 }
@@ -69,6 +71,10 @@ fn format_margin(known: Margin?) -> Text {
     "hold_last={format_length(margin.hold_last)}",
   ]
   fields.join(" ")
+}
+
+fn format_aim(aim: Aim) -> Text {
+  "aim={format_instant(aim.at)} slack={aim.slack.map(slack => format_length(slack)) else "none"}"
 }
 
 pub fn format_clock(is_off: Bool) -> Str {

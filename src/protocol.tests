@@ -1,4 +1,4 @@
-import ./countdown { Change, ChangeKind, Countdown, Hold, Reading }
+import ./countdown { Aim, Change, ChangeKind, Countdown, Hold, Reading }
 import ./launch { Launch }
 import ./notation
 import ./units { Instant, Length, Mark }
@@ -45,6 +45,43 @@ test "a sample after a liftoff that missed its window has every field too" {
   ]
 }
 
+test "with an aim, a sample ends with that and the slack" {
+  var countdown = Countdown.new(-1000)
+  countdown.set_aim(0, 3000)
+  (now, slack) = each((500, "00:00:01.500"), (2000, "00:00:00.000"), (2001, "none"))
+  expect format_sample(Launch { countdown }.sample(now))
+    .ends_with(" hold_last=none aim=1970-01-01T00:00:03.000Z slack={slack}")
+}
+
+// No one sample has every field this long.
+test "the longest reply fits in the shortest request" {
+  last = units.last_instant
+  sample = Sample {
+    time: last,
+    reading: Reading {
+      count: last,
+      is_running: true,
+      next_change: Change { kind: :liftoff, at: last },
+      liftoff: last,
+      earliest_liftoff: last,
+      aim: Aim { at: last, slack: last },
+    },
+    outlook: Outlook {
+      is_in_window: true,
+      can_meet: true,
+      margin: Margin {
+        window: Window { opens: last, closes: last },
+        hold_min: last,
+        hold_max: last,
+        hold_last: last,
+      },
+    },
+  }
+
+  reply = ok_reply("t".repeat(32), "{format_sample(sample)} {format_clock(true)}")
+  expect reply.size <= min_request_size
+}
+
 // ## A display's reading of a sample
 
 fn read_flag(text: Str, yes: Str, no: Str) -> Bool? {
@@ -81,6 +118,10 @@ fn read_margin(fields: Map<Text, Text>) -> Margin? {
   }
 }
 
+fn read_aim(fields: Map<Text, Text>) -> Aim? {
+  Aim { at: try notation.parse_instant(try fields.get("aim")), slack: read_length(fields["slack"]) }
+}
+
 // A reply has no earliest liftoff, so this gives 0 for it.
 fn read_sample(text: Str) -> Sample? {
   var fields = Map<Text, Text>()
@@ -97,6 +138,7 @@ fn read_sample(text: Str) -> Sample? {
       next_change: read_change(fields["next"]),
       liftoff: try notation.parse_instant(fields["liftoff"]),
       earliest_liftoff: 0,
+      aim: read_aim(fields),
     },
     outlook: Outlook {
       is_in_window: try read_flag(fields["in_window"], "yes", "no"),
@@ -112,6 +154,7 @@ test "a display reads back just the sample that was written" (
   mark: Mark,
   next: (ChangeKind, Instant)?,
   margins: (Window, Length, Length, Length)?,
+  aim: (Instant, Length?)?,
 ) {
   sample = Sample {
     time,
@@ -121,6 +164,7 @@ test "a display reads back just the sample that was written" (
       next_change: next.map(((kind, at)) => Change { kind, at }),
       liftoff,
       earliest_liftoff: 0,
+      aim: aim.map(((at, slack)) => Aim { at, slack: slack.map(length => Int(length)) }),
     },
     outlook: Outlook {
       is_in_window: each(false, true),
