@@ -1,6 +1,7 @@
 // These tests run the real main on a simulated network, disk and clock.
 import codec
 import sha256
+import sim
 import tasks
 import server/scenarios {
   becomes_true, checkpoint, kill, move_clock, power_loss, run_command, send_sigterm, set_disk_fault,
@@ -626,6 +627,164 @@ test "a hold outlasts a power cut on a full disk, even if the history is over th
 // All that's on the disk, apart from the reservation.
 fn saved_orders() -> List<scenarios.StoredRow> {
   scenarios.stored_rows().filter(row => row.table != "reserved_through")
+}
+
+// ## A count that's flown to an aim
+
+// The instant at which the scene's day reads HH:MM or HH:MM:SS.mmm, in UTC.
+fn today_ms(time: Str) -> Int {
+  since_midnight = notation.parse_length(if time.size == 5 { "{time}:00" } else { time })
+  checkpoint().at / 86_400_000 * 86_400_000 + (since_midnight else panic("{time} isn't a time"))
+}
+
+fn today(time: Str) -> Text { instant(today_ms(time)) }
+
+fn wait_until(ms: Int) {
+  expect checkpoint().at <= ms
+  wait(Duration.from_ms(ms - checkpoint().at))
+}
+
+// Sends an order so that it's tried at just that time, and returns the answer.
+fn order_at(time: Str, command: Str) -> Text {
+  wait_until(today_ms(time) - 500)
+  order = prepare(command)
+  wait_until(today_ms(time) - 1)
+  send("director", order)
+}
+
+fn direct_at(time: Str, command: Str) { expect time_of(order_at(time, command)) == today_ms(time) }
+
+// The sample for that time, which is waited for if it hasn't come.
+fn sample_for(time: Str) -> Text {
+  wait_until(max(today_ms(time), checkpoint().at))
+  send("display", "at x {today(time)}")
+}
+
+fn expect_hold(count: Str, from: Str, until: Str) {
+  expect sample_for(from).contains("count={count}.000 state=holding next=resume@{today(until)}")
+  expect sample_for(until).contains("count={count}.000 state=running")
+  before = send("display", "at x {instant(today_ms(from) - 1)}")
+  expect before.contains("state=running next=hold@{today(from)}")
+}
+
+// Runs the scene from just before noon, when an hour's count with two flexible holds begins.
+fn with_flexible_count(aim: Str?, scene: fn()) {
+  sim.set_max_delay(0ms)  // These scenes give orders at exact milliseconds.
+  with_server(() => {
+    wait_until(today_ms("11:55"))
+    commands: List<Text> = [
+      "start T-01:00:00",
+      "milestone top T-01:00:00",
+      "plan T-00:20:00 00:10:00 00:02:00 00:20:00",
+      "plan T-00:04:00 00:15:00 00:05:00 00:30:00",
+      "windows {today("13:20")}/{today("13:40")}",
+      "resume {today("12:00")}",
+    ]
+    for command in commands { _ = direct(command) }
+    if aim is some(time) { _ = direct("aim {today(time)}") }
+    scene()
+  })
+}
+
+test "with no aim, or one that was dropped, flexible holds last their usual lengths" {
+  is_dropped = each(false, true)
+  with_flexible_count(if is_dropped { "13:30" } else { none }, () => {
+    if is_dropped { _ = direct("aim none") }
+    noon = sample_for("12:00")
+    expect field(noon, "liftoff") == today("13:25")
+    expect noon.ends_with("hold_max=00:15:00.000 hold_last=00:15:00.000")
+    expect_hold("T-00:20:00", "12:40", "12:50")
+    expect_hold("T-00:04:00", "13:06", "13:21")
+  })
+}
+
+test "the earlier hold stretches to meet an aim" {
+  with_flexible_count("13:30", () => {
+    noon = sample_for("12:00")
+    expect field(noon, "liftoff") == today("13:30")
+    expect noon.contains("hold_min=00:00:00.000 hold_max=00:33:00.000")
+    expect sample()
+      .contains("hold_last=00:33:00.000 aim={today("13:30")} slack=00:23:00.000 clock=")
+    expect field(noon, "slack") == "00:23:00.000"
+    expect_hold("T-00:20:00", "12:40", "12:55")
+    expect_hold("T-00:04:00", "13:11", "13:26")
+    expect field(sample_for("13:30"), "count") == "T+00:00:00.000"
+    expect sample_for("13:30").ends_with("aim={today("13:30")} slack=none")
+  })
+}
+
+test "later holds shrink to absorb a surprise hold" {
+  with_flexible_count("13:30", () => {
+    direct_at("12:10", "hold")
+    held = sample_for("12:20")
+    expect field(held, "count") == "T-00:50:00.000" and field(held, "liftoff") == today("13:30")
+    expect field(held, "slack") == "00:13:00.000" and field(held, "hold_max") == "00:23:00.000"
+    _ = direct("resume {today("12:28")}")
+    expect_hold("T-00:20:00", "12:58", "13:00")
+    expect_hold("T-00:04:00", "13:16", "13:26")
+  })
+}
+
+test "a hold that outlasts its slack misses the aim, and meets the window up to `hold_max`" {
+  with_flexible_count("13:30", () => {
+    direct_at("12:10", "hold")
+    (end, liftoff, flag) = each(("12:43", "13:40", "yes"), ("12:43:00.001", "13:40:00.001", "no"))
+    direct_at("12:20", "resume {today(end)}")
+    expect sample().contains("liftoff={today(liftoff)} in_window={flag}")
+    expect field(sample_for("12:34"), "slack") == "none"
+    expect sample_for(liftoff).contains("count=T+00:00:00.000")
+    expect field(sample(), "in_window") == flag
+  })
+}
+
+test "an aim that's out of reach is accepted, and the holds get as near as they can" {
+  with_flexible_count("14:00", () => {
+    noon = sample_for("12:00")
+    expect noon.contains("liftoff={today("13:50")} in_window=no can_meet=no")
+    expect field(noon, "slack") == "00:53:00.000"
+  })
+}
+
+test "a window at an aim that's out of reach can be met by a hold" {
+  with_flexible_count("14:00", () => {
+    _ = direct("windows {today("14:00")}/{today("14:00")}")
+    noon = sample_for("12:00")
+    expect noon.contains("liftoff={today("13:50")} in_window=no can_meet=yes")
+    expect noon.contains("hold_min=00:10:00.000 hold_max=00:53:00.000 hold_last=00:53:00.000")
+  })
+}
+
+test "holds flex while the server is down, and a recycle drops the aim but not from the past" {
+  with_flexible_count("13:30", () => {
+    _ = sample_for("12:35")
+    power_loss()
+    wait_until(today_ms("12:58"))
+    start([])
+    expect field(sample_for("12:58"), "count") == "T-00:17:00.000"
+    held = sample_for("12:45")
+    expect held.contains("state=holding next=resume@{today("12:55")}")
+
+    direct_at("13:00", "recycle top")
+    recycled = sample_for("13:00")
+    expect field(recycled, "liftoff") == today("14:25") and recycled.ends_with("hold_last=none")
+    expect sample_for("12:45") == held
+    expect held.ends_with("aim={today("13:30")} slack=00:20:00.000")
+  })
+}
+
+test "bad limits and aims are refused" {
+  with_flexible_count(none, () => {
+    malformed = ["plan T-00:10:00 00:05:00 00:06:00 00:10:00", "plan T-00:10:00 00:05:00 00:01:00"]
+    for command in malformed {
+      expect send("director", prepare(command)) == "error x malformed"
+    }
+
+    expect send("director", prepare("aim")) == "error x malformed"
+    expect order_at("12:05", "aim {today("12:04")}") == "error x in_the_past"
+    expect order_at("13:26", "aim {today("14:00")}") == "error x lifted_off"
+    expect send("director", prepare("aim {today("12:04")}")) == "error x lifted_off"
+    expect send("director", prepare("aim none")) == "error x lifted_off"
+  })
 }
 
 // ## The console

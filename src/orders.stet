@@ -16,6 +16,7 @@ pub type Command =
   | hold
   | resume(end: Instant?)
   | recycle(Name)
+  | aim(liftoff: Instant?)
 
 // An order that's held up for longer than this is no longer what the director means.
 const lifetime_ms = 5000
@@ -48,6 +49,8 @@ fn parse_command(words: [Text]) -> Command? {
     ["resume"] => :resume(none)
     ["resume", end] => :resume(try parse_instant(end))
     ["recycle", name] => :recycle(try Name.of(name))
+    ["aim", "none"] => :aim(none)
+    ["aim", liftoff] => :aim(try parse_instant(liftoff))
     else => none
   }
 }

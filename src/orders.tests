@@ -12,6 +12,10 @@ test parse {
   "resume 1970-01-01T00:00:04Z" => :resume(4000)
   "resume soon"                 => none
   "recycle arm"                 => :recycle("arm")
+  "aim 1970-01-01T00:00:04Z"    => :aim(4000)
+  "aim none"                    => :aim(none)
+  "aim soon"                    => none
+  "aim"                         => none
   "windows"                     => :windows([])
   ""                            => none
 }
@@ -56,6 +60,8 @@ fn command_text(command: Command) -> Text {
     :resume(none) => "resume"
     :resume(some(end)) => "resume {notation.format_instant(end)}"
     :recycle(name) => "recycle {name}"
+    :aim(none) => "aim none"
+    :aim(some(liftoff)) => "aim {notation.format_instant(liftoff)}"
   }
 }
 

@@ -5,9 +5,9 @@ pub type Refusal =
   | not_started        // There's no count yet.
   | already_started    // There's a count already.
   | no_such_milestone  // No milestone has that name.
-  | lifted_off         // The count has reached zero, so it can't hold.
+  | lifted_off         // The count has reached zero, so it can't hold or be aimed.
   | not_holding        // There's no hold to end.
-  | in_the_past        // The hold would end before now.
+  | in_the_past        // The hold's end or the aim is before now.
   | already_passed     // The count has already reached that point.
   | no_such_hold       // No hold is planned at that count.
   | too_many_holds     // No more holds can be planned.

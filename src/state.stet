@@ -17,8 +17,8 @@ pub type State {
   // Each row is in force from its key until the next row's, apart from any moves in between.
   history: store.Table<Instant, Launch> = store.Table(),
 
-  // The rest of the history, which is where each hold, resume or recycle put the count. These rows
-  // leave out the plan, since a full disk only has room for small saves.
+  // The rest of the history, which is the count and the aim that each hold, resume, recycle or aim
+  // left. These rows leave out the plan, since a full disk only has room for small saves.
   moves: store.Table<Instant, Position> = store.Table(),
 
   milestones: store.Table<Name, Mark> = store.Table(),
@@ -200,6 +200,7 @@ fn State.carry_out(edit self, command: Command, now: Instant) fails Refusal {
       mark = @milestones.get(name) else fail :no_such_milestone
       @move_count(now, countdown => countdown.recycle(now, mark))
     }
+    :aim(liftoff) => @move_count(now, countdown => countdown.set_aim(now, liftoff))
   }
 }
 
@@ -210,7 +211,7 @@ fn State.amend(edit self, now: Instant, make_edit: fn(edit Launch) fails Refusal
   @history.insert(now, launch)
 }
 
-// Like `amend`, for an edit that leaves the plan alone, so only the count has to be saved.
+// Like `amend`, for an edit that leaves the plan alone, so only the count and aim are saved.
 fn State.move_count(edit self, now: Instant, make_edit: fn(edit Countdown) fails Refusal)
     fails Refusal {
   var launch = @launch_at(now) else fail :not_started

@@ -22,7 +22,7 @@ test "a move applies to the launch before it, until the next move or launch" {
 
 test "only a milestone can come before the start, and there's only one start" {
   var state = State {}
-  expect state.carry_out(:hold, 1) fails :not_started
+  expect state.carry_out(each(:hold, :aim(none), :aim(0)), 1) fails :not_started
   state.carry_out(:milestone("fueling", -500), 2)
   state.carry_out(:start(-100), 3)
   expect state.carry_out(:start(-50), 4) fails :already_started
@@ -41,6 +41,27 @@ test "a return to a milestone leaves earlier instants as they were" {
   for (instant, count) in [(10, -100), (49, -61), (50, -90), (999, -90)] {
     expect state.launch_at(instant)?.sample(instant).reading.count == count
   }
+}
+
+test "every order but a recycle keeps the aim" {
+  var state = State {}
+  state.carry_out(:start(-100), 1)
+  state.carry_out(:aim(500), 2)
+  commands: List<Command> = [
+    :milestone("top", -100),
+    :windows([]),
+    :plan(Hold { at: -50, length: 5 }),
+    :cancel(-50),
+    :resume(none),
+    :hold,
+  ]
+  for index, command in commands { state.carry_out(command, 3 + index) }
+  state.carry_out(:recycle("top"), 10)
+  for now in 2..10 {
+    expect state.launch_at(now)?.sample(now).reading.aim?.at == 500
+  }
+
+  for now in [1, 10] { expect state.launch_at(now) == held_at(-100) }
 }
 
 // Returns the rule that this edit breaks, after a start at the instant 10, and a hold at `held`.

@@ -29,7 +29,8 @@ spec fn State.reason_to_refuse(self, command: Command, now: Instant) -> Refusal?
   plan = launch.countdown
   was = plan.read(now)
   match command {
-    :hold if was.count >= 0 => :lifted_off
+    :hold | :aim(_) if was.count >= 0 => :lifted_off
+    :aim(some(liftoff)) if liftoff < now => :in_the_past
     :resume(_) if was.is_running or was.count >= 0 => :not_holding
     :resume(some(end)) if end < now => :in_the_past
     :recycle(name) if @milestones.row(name) is some(mark) and mark >= was.count => :not_earlier
@@ -52,7 +53,7 @@ spec fn has_same_history(before: State, after: State) -> Bool {
 // Whether the command's only row in the history is at `now`. The plan is left out of that for those
 // that have to work on a full disk.
 spec fn saves_one_row(command: Command, now: Instant, before: State, after: State) -> Bool {
-  if command is :hold | :resume(_) | :recycle(_) {
+  if command is :hold | :resume(_) | :recycle(_) | :aim(_) {
     identical(after.history, before.history) and after.moves.differs_only_at(before.moves, now)
   } else {
     identical(after.moves, before.moves) and after.history.differs_only_at(before.history, now)
@@ -74,6 +75,7 @@ spec fn is_obeyed(command: Command, now: Instant, before: State, after: State) -
       stands_at(saved.countdown, now, mark, none)
         and saved.countdown.planned().is_empty()
         and saved.windows.is_empty()
+        and saved.countdown.read(now).aim is none
     } else {
       before.in_force(now) is some(launch) and is_amended(command, now, before, launch, saved)
     }
@@ -90,7 +92,7 @@ spec fn is_amended(
   count = was.read(now).count
   keeps_plan = next.planned() == was.planned() and saved.windows == launch.windows
   keeps_course = moves_alike(was, next, now) and saved.windows == launch.windows
-  match command {
+  next.read(now).aim?.at == aim_after(command, was.read(now).aim?.at) and match command {
     :windows(windows) => saved.windows == windows and next == was
     :hold => keeps_plan and stands_at(next, now, count, none)
     :resume(end) => keeps_plan and stands_at(next, now, count, end else now)
@@ -98,7 +100,16 @@ spec fn is_amended(
       keeps_plan and before.milestones.row(name) is some(mark) and stands_at(next, now, mark, none)
     :plan(hold) => keeps_course and differs_only_at(was.planned(), next.planned(), hold.at, hold)
     :cancel(mark) => keeps_course and differs_only_at(was.planned(), next.planned(), mark, none)
+    :aim(_) => keeps_plan and keeps_course
     :start(_) | :milestone(_, _) => false
+  }
+}
+
+spec fn aim_after(command: Command, aim: Instant?) -> Instant? {
+  match command {
+    :aim(liftoff) => liftoff
+    :recycle(_) => none
+    else => aim
   }
 }
 
