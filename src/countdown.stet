@@ -240,6 +240,19 @@ pub fn Countdown.resume(edit self, now: Instant, end: Instant) fails Refusal {
   @resumes = end
 }
 
+// Ends the current hold in time for the aim, with every later hold at its usual length. If it's too
+// late for that, the count resumes now and they shrink.
+pub fn Countdown.resume_for_aim(edit self, now: Instant) fails Refusal {
+  claim if succeeds { @read(now).liftoff == old @aim }
+
+  position = @position(now)
+  if position.resumes == now or position.count >= 0 { fail :not_holding }
+  aim = @aim else fail :no_aim
+  if slack_before(aim, position.count, @holds, now) is none { fail :out_of_reach }
+  proof extents_are_in_order(position.count, @holds)
+  @resume(now, max(aim - time_to_liftoff(position.count, @holds, :usual), now))
+}
+
 // Returns the count to an earlier point, and holds it there until the director resumes it. This
 // is allowed after zero too, since an engine may fail to light. It drops the aim.
 pub fn Countdown.recycle(edit self, now: Instant, to: Mark) fails Refusal {
@@ -337,3 +350,7 @@ pub fn Countdown.cancel_hold(edit self, now: Instant, at: Mark) fails Refusal {
 pub spec fn Countdown.planned(self) -> [Hold] { @holds }
 
 pub spec fn Countdown.has_hold_at(self, count: Int) -> Bool { @holds.any(hold => hold.at == count) }
+
+pub spec fn Countdown.usual_holding_after(self, count: Int) -> Int {
+  holding_ahead(count, @holds, :usual)
+}

@@ -136,6 +136,15 @@ test "an aim can be the present instant, and is refused from liftoff on" {
   expect countdown.set_aim(1119, 1119) succeeds
 }
 
+test "a hold can be resumed for the aim until the slack is used up" {
+  var countdown = aimed_at(1200)
+  countdown.hold(1000)
+  expect countdown.resume_for_aim(1094) fails :out_of_reach
+  (now, ends) = each((1000, 1080), (1080, 1080), (1081, 1081), (1093, 1093))
+  countdown.resume_for_aim(now)
+  expect countdown.resumes == ends and countdown.read(now).liftoff == 1200
+}
+
 // ## A clock that ticks
 // This model moves one millisecond at a time, and learns the future by ticking on.
 
@@ -147,6 +156,7 @@ type Step =
   | wait(Few)
   | hold
   | resume(after: Few?)
+  | resume_for_aim
   | recycle(before_liftoff: Few)
   | plan(before_liftoff: Few, length: Few)
   | plan_flexible(before_liftoff: Few, shortest: Few, shrink: Give, stretch: Give)
@@ -191,6 +201,11 @@ fn Ticker.take_step(edit self, step: Step) -> Bool {
     :wait(ticks) => for _ in 0..ticks { @tick() }
     :hold if @count < 0 => @hold_left = none
     :resume(after) if @hold_left != 0 => @hold_left = after else 0
+    :resume_for_aim if @hold_left != 0 => {
+      aim = @aim else return false
+      if Ticker { ..self, hold_left: 0 }.liftoff() > aim { return false }
+      @hold_left = max(aim - Ticker { ..self, hold_left: 0, aim: none }.liftoff(), 0)
+    }
     :recycle(before) if -before < @count => {
       @count = -before
       @hold_left = none
@@ -246,6 +261,7 @@ fn Countdown.take_step(edit self, now: Instant, step: Step) -> Bool {
       :wait(_) => {}
       :hold => @hold(now)
       :resume(after) => @resume(now, now + (after else 0))
+      :resume_for_aim => @resume_for_aim(now)
       :recycle(before) => @recycle(now, -before)
       :plan(before, length) => @plan_hold(now, Hold { at: -before, length })
       :plan_flexible(before, shortest, shrink, stretch) =>

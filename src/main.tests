@@ -754,6 +754,38 @@ test "a window at an aim that's out of reach can be met by a hold" {
   })
 }
 
+test "a new aim leaves the hold that's under way alone, until it's resumed for the aim" {
+  with_flexible_count("13:30", () => {
+    direct_at("13:15", "aim {today("13:38")}")
+    expect sample().contains("next=resume@{today("13:26")} liftoff={today("13:30")}")
+    _ = direct("resume aim")
+    expect sample().contains("next=resume@{today("13:34")} liftoff={today("13:38")}")
+    _ = direct("aim {today("13:18")}")
+    expect send("director", prepare("resume aim")) == "error x out_of_reach"
+    expect field(sample(), "next") == "resume@{today("13:34")}"
+    expect field(sample_for("13:34"), "state") == "running"
+  })
+}
+
+test "resuming for the aim leaves the later holds their usual lengths" {
+  with_flexible_count("13:30", () => {
+    direct_at("12:10", "hold")
+    direct_at("12:12", "resume aim")
+    expect field(sample(), "next") == "resume@{today("12:15")}"
+    expect_hold("T-00:20:00", "12:45", "12:55")
+  })
+}
+
+test "if it's too late for that, the count resumes at once and they shrink" {
+  with_flexible_count("13:30", () => {
+    direct_at("12:10", "hold")
+    direct_at("12:20", "resume aim")
+    expect sample_for("12:20").contains("count=T-00:50:00.000 state=running")
+    expect_hold("T-00:20:00", "12:50", "12:55")
+    expect_hold("T-00:04:00", "13:11", "13:26")
+  })
+}
+
 test "holds flex while the server is down, and a recycle drops the aim but not from the past" {
   with_flexible_count("13:30", () => {
     _ = sample_for("12:35")
@@ -767,6 +799,7 @@ test "holds flex while the server is down, and a recycle drops the aim but not f
     direct_at("13:00", "recycle top")
     recycled = sample_for("13:00")
     expect field(recycled, "liftoff") == today("14:25") and recycled.ends_with("hold_last=none")
+    expect send("director", prepare("resume aim")) == "error x no_aim"
     expect sample_for("12:45") == held
     expect held.ends_with("aim={today("13:30")} slack=00:20:00.000")
   })
@@ -781,6 +814,7 @@ test "bad limits and aims are refused" {
 
     expect send("director", prepare("aim")) == "error x malformed"
     expect order_at("12:05", "aim {today("12:04")}") == "error x in_the_past"
+    expect send("director", prepare("resume aim")) == "error x not_holding"
     expect order_at("13:26", "aim {today("14:00")}") == "error x lifted_off"
     expect send("director", prepare("aim {today("12:04")}")) == "error x lifted_off"
     expect send("director", prepare("aim none")) == "error x lifted_off"

@@ -17,6 +17,7 @@ pub type Command =
   | resume(end: Instant?)
   | recycle(Name)
   | aim(liftoff: Instant?)
+  | resume_for_aim
 
 // An order that's held up for longer than this is no longer what the director means.
 const lifetime_ms = 5000
@@ -47,6 +48,7 @@ fn parse_command(words: [Text]) -> Command? {
     ["cancel", count] => :cancel(try parse_mark(count))
     ["hold"] => :hold
     ["resume"] => :resume(none)
+    ["resume", "aim"] => :resume_for_aim
     ["resume", end] => :resume(try parse_instant(end))
     ["recycle", name] => :recycle(try Name.of(name))
     ["aim", "none"] => :aim(none)

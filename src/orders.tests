@@ -10,6 +10,7 @@ test parse {
   "hold 00:00:05"               => none
   "resume"                      => :resume(none)
   "resume 1970-01-01T00:00:04Z" => :resume(4000)
+  "resume aim"                  => :resume_for_aim
   "resume soon"                 => none
   "recycle arm"                 => :recycle("arm")
   "aim 1970-01-01T00:00:04Z"    => :aim(4000)
@@ -59,6 +60,7 @@ fn command_text(command: Command) -> Text {
     :hold => "hold"
     :resume(none) => "resume"
     :resume(some(end)) => "resume {notation.format_instant(end)}"
+    :resume_for_aim => "resume aim"
     :recycle(name) => "recycle {name}"
     :aim(none) => "aim none"
     :aim(some(liftoff)) => "aim {notation.format_instant(liftoff)}"

@@ -12,3 +12,5 @@ pub type Refusal =
   | no_such_hold       // No hold is planned at that count.
   | too_many_holds     // No more holds can be planned.
   | not_earlier        // The milestone isn't behind the count.
+  | no_aim             // There's no aim to resume for.
+  | out_of_reach       // Liftoff would be after the aim, however short the holds were.

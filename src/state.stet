@@ -196,6 +196,7 @@ fn State.carry_out(edit self, command: Command, now: Instant) fails Refusal {
     :cancel(mark) => @amend(now, launch => launch.countdown.cancel_hold(now, mark))
     :hold => @move_count(now, countdown => countdown.hold(now))
     :resume(end) => @move_count(now, countdown => countdown.resume(now, end else now))
+    :resume_for_aim => @move_count(now, countdown => countdown.resume_for_aim(now))
     :recycle(name) => {
       mark = @milestones.get(name) else fail :no_such_milestone
       @move_count(now, countdown => countdown.recycle(now, mark))

@@ -22,7 +22,7 @@ test "a move applies to the launch before it, until the next move or launch" {
 
 test "only a milestone can come before the start, and there's only one start" {
   var state = State {}
-  expect state.carry_out(each(:hold, :aim(none), :aim(0)), 1) fails :not_started
+  expect state.carry_out(each(:hold, :aim(none), :aim(0), :resume_for_aim), 1) fails :not_started
   state.carry_out(:milestone("fueling", -500), 2)
   state.carry_out(:start(-100), 3)
   expect state.carry_out(:start(-50), 4) fails :already_started
@@ -52,6 +52,7 @@ test "every order but a recycle keeps the aim" {
     :windows([]),
     :plan(Hold { at: -50, length: 5 }),
     :cancel(-50),
+    :resume_for_aim,
     :resume(none),
     :hold,
   ]

@@ -31,7 +31,9 @@ spec fn State.reason_to_refuse(self, command: Command, now: Instant) -> Refusal?
   match command {
     :hold | :aim(_) if was.count >= 0 => :lifted_off
     :aim(some(liftoff)) if liftoff < now => :in_the_past
-    :resume(_) if was.is_running or was.count >= 0 => :not_holding
+    :resume(_) | :resume_for_aim if was.is_running or was.count >= 0 => :not_holding
+    :resume_for_aim if was.aim is none => :no_aim
+    :resume_for_aim if was.aim is some(aim) and was.earliest_liftoff > aim.at => :out_of_reach
     :resume(some(end)) if end < now => :in_the_past
     :recycle(name) if @milestones.row(name) is some(mark) and mark >= was.count => :not_earlier
     :plan(hold) if hold.at <= was.count => :already_passed
@@ -53,7 +55,7 @@ spec fn has_same_history(before: State, after: State) -> Bool {
 // Whether the command's only row in the history is at `now`. The plan is left out of that for those
 // that have to work on a full disk.
 spec fn saves_one_row(command: Command, now: Instant, before: State, after: State) -> Bool {
-  if command is :hold | :resume(_) | :recycle(_) | :aim(_) {
+  if command is :hold | :resume(_) | :resume_for_aim | :recycle(_) | :aim(_) {
     identical(after.history, before.history) and after.moves.differs_only_at(before.moves, now)
   } else {
     identical(after.moves, before.moves) and after.history.differs_only_at(before.history, now)
@@ -96,6 +98,9 @@ spec fn is_amended(
     :windows(windows) => saved.windows == windows and next == was
     :hold => keeps_plan and stands_at(next, now, count, none)
     :resume(end) => keeps_plan and stands_at(next, now, count, end else now)
+    :resume_for_aim => keeps_plan
+      and was.read(now).aim is some(aim)
+      and stands_at(next, now, count, max(aim.at + count - was.usual_holding_after(count), now))
     :recycle(name) =>
       keeps_plan and before.milestones.row(name) is some(mark) and stands_at(next, now, mark, none)
     :plan(hold) => keeps_course and differs_only_at(was.planned(), next.planned(), hold.at, hold)
@@ -115,7 +120,7 @@ spec fn aim_after(command: Command, aim: Instant?) -> Instant? {
 
 // Whether the countdown is at `count`, and runs from `until`. If that's none, it waits for an
 // order.
-spec fn stands_at(plan: Countdown, now: Instant, count: Int, until: Instant?) -> Bool {
+spec fn stands_at(plan: Countdown, now: Instant, count: Int, until: Int?) -> Bool {
   reading = plan.read(now)
   reading.count == count and reading.is_running == (until == now) and match until {
     none => reading.next_change is none
