@@ -10,6 +10,7 @@ import server/scenarios {
 import ./console/main as console
 import ./notation
 import ./protocol
+import ./units
 
 with scenarios
 
@@ -395,7 +396,20 @@ test "the count runs on while the server is down" {
   })
 }
 
-type Action = hold | resume | recycle | plan | windows | pause | crash | crash_and_lose_an_hour
+type Action =
+  | hold
+  | resume
+  | recycle
+  | plan
+  | plan_flexible
+  | windows
+  | aim
+  | drop_aim
+  | resume_for_aim
+  | pause
+  | crash
+  | crash_and_lose_an_hour
+
 type Actions = List<Action> where it.size <= 10
 
 test "whatever happens later, the past stays as it was told" (actions: Actions) {
@@ -408,6 +422,11 @@ test "whatever happens later, the past stays as it was told" (actions: Actions) 
         :hold | :resume => _ = send("director", prepare(action.name))
         :recycle => _ = send("director", prepare("recycle top"))
         :plan => _ = send("director", prepare("plan T-00:09:58 00:00:02"))
+        :plan_flexible =>
+          _ = send("director", prepare("plan T-00:09:59 00:00:02 00:00:01 00:00:04"))
+        :aim => _ = direct("aim {instant(time_of(sample()) + 603_000)}")
+        :drop_aim => _ = direct("aim none")
+        :resume_for_aim => _ = send("director", prepare("resume aim"))
         :windows => _ = direct("windows {instant(0)}/{instant(checkpoint().at + 603_000)}")
         :pause => wait(3s)
         :crash | :crash_and_lose_an_hour => {
@@ -508,9 +527,10 @@ fn fill_disk() {
 }
 
 // Each is a minute long. They're five seconds apart, and end at T-00:00:05.
-fn plan_holds(number: Size) {
+fn plan_holds(number: Size, is_flexible: Bool = false) {
+  limits = if is_flexible { " 00:00:30 9999:59:59.999" } else { "" }
   for i in 1..=number {
-    _ = direct("plan {notation.format_count(-5000 * i)} 00:01:00")
+    _ = direct("plan {notation.format_count(-5000 * i)} 00:01:00{limits}")
   }
 }
 
@@ -553,13 +573,47 @@ test "with a large plan and a full disk, the director can hold, resume and recyc
   })
 }
 
+test "with the largest flexible plan and a full disk, the director can aim and resume for it" {
+  with_server(() => {
+    _ = direct("start T-01:00:00")
+    plan_holds(100, is_flexible: true)
+    _ = direct(windows_command(192))
+    fill_disk()
+    aim = direct("aim none") + 10_000_000
+    _ = direct("aim {instant(aim)}")
+    _ = direct("resume aim")
+    aimed = sample()
+
+    power_loss()
+    start([])
+    expect sample().contains("next=resume@{instant(aim - 9_600_000)} liftoff={instant(aim)}")
+    _ = direct("aim none")
+    expect not sample().contains("aim=")
+    expect_unchanged(aimed)
+  })
+}
+
 type HoldCount = Int where 0 <= it <= 100
 type WindowCount = Int where 0 <= it <= 192  // No more fit in a request.
-type Step = hold | resume | resume_later | recycle | plan | cancel | windows(WindowCount) | crash
+
+type Step =
+  | hold
+  | resume
+  | resume_later
+  | resume_for_aim
+  | recycle
+  | aim
+  | drop_aim
+  | plan
+  | cancel
+  | windows(WindowCount)
+  | crash
+
 type Steps = List<Step> where it.size <= 6
 
 test "whatever the plan and the other orders, the director can stop the count on a full disk" (
   holds: HoldCount,
+  is_flexible: Bool,
   windows: WindowCount,
   steps: Steps,
 ) {
@@ -567,7 +621,7 @@ test "whatever the plan and the other orders, the director can stop the count on
     name = "n".repeat(64)
     for command in ["start T-01:00:00", "milestone {name} T-02:00:00"] { _ = direct(command) }
     _ = direct(windows_command(windows))
-    plan_holds(holds)
+    plan_holds(holds, is_flexible)
     _ = direct("resume")
     fill_disk()
 
@@ -579,7 +633,10 @@ test "whatever the plan and the other orders, the director can stop the count on
         :hold => "hold"
         :resume => "resume"
         :resume_later => "resume {instant(checkpoint().at + 3000)}"
+        :resume_for_aim => "resume aim"
         :recycle => "recycle {name}"
+        :aim => "aim {instant(units.last_instant)}"
+        :drop_aim => "aim none"
         :plan => "plan T-00:00:05 00:02:00"
         :cancel => "cancel T-00:00:05"
         :windows(number) => windows_command(number)
@@ -839,6 +896,25 @@ test "the console gives orders and shows samples" {
 
     kill()
     expect run_console("resume").exit_code == 3
+  })
+}
+
+test "the console flies a count to an aim" {
+  with_server(() => {
+    commands: List<Text> = [
+      "start T-00:10:00",
+      "plan T-00:04:00 00:02:00 00:01:00 00:05:00",
+      "aim {today("12:00")}",
+      "resume aim",
+    ]
+    for command in commands { expect run_console(command).exit_code == 0 }
+    shown = run_console("sample").stdout
+    expect shown.contains("next=resume@{today("11:48")}\nliftoff={today("12:00")}\n")
+    expect shown.contains("\naim={today("12:00")}\nslack=")
+
+    expect run_console("aim none").exit_code == 0
+    refused = run_console("resume aim")
+    expect refused.exit_code == 1 and refused.stderr.contains("no_aim")
   })
 }
 
@@ -1218,6 +1294,10 @@ test "a folder from before flexible holds has the same past and answers, on a fu
     power_loss()
     _ = try_start()
     expect field(sample(), "liftoff") == instant(resumed_at + 721_000)
+
+    aim = resumed_at + 800_000
+    for command in ["hold", "aim {instant(aim)}", "resume aim"] { _ = direct(command) }
+    expect field(sample(), "liftoff") == instant(aim)
     expect_old_answers(second_answers)
   })
 }

@@ -57,6 +57,17 @@ def give_largest_plan(director):
     assert sample["liftoff"].startswith("9115-") and sample["in_window"] == "no", sample
 
 
+def make_plan_flexible(director):
+    for hour in range(1, 101):
+        director.must_order(f"plan T-{hour:02}:00:00 5000:00:00 00:00:00.001 9999:59:59.999")
+
+    aim = "8999-12-31T23:59:59.000Z"
+    director.must_order(f"aim {aim}")
+    director.must_order("resume aim")
+    sample = director.ask("sample")
+    assert sample["liftoff"] == sample["aim"] == aim and sample["in_window"] == "yes", sample
+
+
 def watch(until):
     display, told = Client(), []
     while not until.done() and len(told) < 5000:
@@ -66,7 +77,7 @@ def watch(until):
 
 def give_orders(director):
     for _ in range(50):
-        for command in ["resume", "hold", "recycle top"]:
+        for command in ["aim 8900-01-01T00:00:00Z", "resume aim", "resume", "hold", "recycle top"]:
             director.must_order(command)
 
 
@@ -83,6 +94,7 @@ try:
     assert server.stdout.readline().startswith(b"listening")
     director = Client()
     give_largest_plan(director)
+    make_plan_flexible(director)
     send_rubbish()
 
     with ThreadPoolExecutor(9) as pool:
