@@ -176,6 +176,11 @@ pub spec fn Reading.is_consistent(self) -> Bool {
 
 pub fn Countdown.read(self, now: Instant) -> Reading {
   claim result.is_consistent()
+  claim if result.count < 0 {
+    every length: Size {
+      result.liftoff_after(length) == projected_liftoff(result.count, now + length, @holds, @aim)
+    }
+  }
 
   position = @position(now)
   Reading {

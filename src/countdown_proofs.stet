@@ -112,6 +112,41 @@ pub proof fn liftoff_is_right(countdown: Countdown, now: Instant, later: Instant
   }
 }
 
+// Until the next change, a hold leads to the liftoff that a reading said it would. Time that has
+// passed in a hold counts towards its length, and time that the count has run doesn't.
+pub proof fn liftoff_after_a_hold_is_right(
+  countdown: Countdown,
+  now: Instant,
+  later: Instant,
+  length: Int,
+) {
+  require now <= later and length >= 0
+
+  spec told = countdown.read(now)
+  spec then = countdown.read(later)
+  spec held = if told.is_running { 0 } else { later - now }
+
+  claim if told.count < 0 and later < (told.next_change?.at else later + 1) {
+    then.count < 0 and then.liftoff_after(length) == told.liftoff_after(held + length)
+  }
+
+  count_is_still_in_a_hold(countdown, now, later)
+  next_change_is_right(countdown, now, later)
+  if countdown.resumes is some(start) {
+    place = walk(countdown.count, start, countdown.holds, countdown.aim, now)
+    walk_in_two(countdown.count, start, countdown.holds, countdown.aim, now, later)
+    walk_to_next_hold(place.count, place.resumes, countdown.holds, countdown.aim, later)
+  }
+
+  if told.count < 0 and later < (told.next_change?.at else later + 1) {
+    prove then.count == told.count + later - now - held and then.count < 0
+    prove not countdown.holds.any(hold => told.count < hold.at <= then.count)
+    no_hold_between(told.count, then.count, countdown.holds, :shortest)
+    no_hold_between(told.count, then.count, countdown.holds, :usual)
+    no_hold_between(told.count, then.count, countdown.holds, :longest)
+  }
+}
+
 // ## The walk through the planned holds
 
 // A Position, for a count that isn't in a hold with no set end.
@@ -157,6 +192,14 @@ spec fn projected_liftoff(count: Int, resumes: Int, holds: [Hold], aim: Int?) ->
   target = aim else return unheld + holding_ahead(count, holds, :usual)
   soonest = unheld + holding_ahead(count, holds, :shortest)
   max(soonest, min(target, unheld + holding_ahead(count, holds, :longest)))
+}
+
+proof fn no_hold_between(count: Int, later: Int, holds: [Hold], extent: Extent) {
+  require count <= later and not holds.any(hold => count < hold.at <= later)
+
+  claim holding_ahead(later, holds, extent) == holding_ahead(count, holds, extent)
+
+  if holds.size > 0 { no_hold_between(count, later, holds[1..], extent) }
 }
 
 proof fn extents_are_in_order(count: Int, holds: [Hold]) {
@@ -228,5 +271,43 @@ proof fn walk_keeps_liftoff(count: Int, resumes: Int, holds: [Hold], aim: Int?, 
     arrives = resumes + hold.at - count
     ends = arrives + settled_length(hold, arrives, holds[1..], aim)
     walk_keeps_liftoff(hold.at, ends, holds[1..], aim, now)
+    first_hold_keeps_liftoff(count, resumes, holds, aim)
+    first_hold_keeps_liftoff(place.count, place.resumes, holds, aim)
+  }
+}
+
+// The projection is the same once the first hold is behind the count, or has had its length
+// settled.
+proof fn first_hold_keeps_liftoff(count: Int, resumes: Int, holds: [Hold], aim: Int?) {
+  require in_order(holds) and holds.size > 0
+
+  spec hold = holds[0]
+  spec later = holds[1..]
+  spec arrives = resumes + hold.at - count
+
+  claim projected_liftoff(count, resumes, holds, aim)
+    == if hold.at <= count {
+      projected_liftoff(count, resumes, later, aim)
+    } else {
+      projected_liftoff(hold.at, arrives + settled_length(hold, arrives, later, aim), later, aim)
+    }
+
+  extents_are_in_order(hold.at, later)
+  if hold.at > count {
+    holding_from_first(count, holds, :shortest)
+    holding_from_first(count, holds, :usual)
+    holding_from_first(count, holds, :longest)
+  }
+}
+
+proof fn holding_from_first(count: Int, holds: [Hold], extent: Extent) {
+  require in_order(holds) and holds.size > 0 and count < holds[0].at
+
+  claim holding_ahead(count, holds, extent)
+    == planned_length(holds[0], extent) + holding_ahead(holds[0].at, holds[1..], extent)
+
+  if holds.size > 1 {
+    holding_from_first(count, holds[1..], extent)
+    holding_from_first(holds[0].at, holds[1..], extent)
   }
 }

@@ -13,6 +13,7 @@ pub fn margin_can_be_trusted(launch: Launch, now: Instant, ordered: Instant, end
 
   proof countdown.count_is_still_in_a_hold(launch.countdown, now, ordered)
   proof countdown.next_change_is_right(launch.countdown, now, ordered)
+  proof countdown.liftoff_after_a_hold_is_right(launch.countdown, now, ordered, end - ordered)
   var directed = copy launch
   directed.countdown.resume(ordered, end)
   is_as_promised(directed.sample(ordered), margin, end - now)
@@ -36,9 +37,10 @@ pub fn margin_can_be_trusted_for_a_new_hold(
 
   proof countdown.count_is_still_in_a_hold(launch.countdown, now, held)
   proof countdown.next_change_is_right(launch.countdown, now, held)
-  proof countdown.liftoff_is_right(launch.countdown, now, held)
+  proof countdown.liftoff_after_a_hold_is_right(launch.countdown, now, held, end - held)
   var directed = copy launch
   directed.countdown.hold(held)
+  proof countdown.liftoff_after_a_hold_is_right(directed.countdown, held, ordered, end - ordered)
   directed.countdown.resume(ordered, end)
   since = if told.reading.is_running { held } else { now }
   is_as_promised(directed.sample(ordered), margin, end - since)

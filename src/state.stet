@@ -114,8 +114,15 @@ pub fn State.launch_at(self, instant: Instant) -> Launch? {
   proof latest_row_is_in_force(self, instant)
   var launches = @history.all().through(instant).reversed()
   launch = try launches.next()
+  prove @history.row(launch.key()) == launch.value() and @has_no_row(launch.key() + 1, instant)
   var later_moves = @moves.all().after(launch.key()).through(instant).reversed()
-  latest_move = later_moves.next() else return launch.value()
+  latest_move = later_moves.next() else {
+    prove @has_no_move(launch.key() + 1, instant)
+    return launch.value()
+  }
+
+  prove @moves.row(latest_move.key()) == latest_move.value()
+  prove @has_no_move(latest_move.key() + 1, instant)
   launch.value().with_origin(latest_move.value())
 }
 
