@@ -176,6 +176,8 @@ pub spec fn Reading.is_consistent(self) -> Bool {
 
 pub fn Countdown.read(self, now: Instant) -> Reading {
   claim result.is_consistent()
+  claim result.aim?.at == @aim
+  claim if result.count >= 0 and result.aim is some(aim) { aim.slack is none }
   claim if result.count < 0 {
     every length: Size {
       result.liftoff_after(length) == projected_liftoff(result.count, now + length, @holds, @aim)

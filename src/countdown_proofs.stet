@@ -59,6 +59,74 @@ pub proof fn planned_holds_are_kept(countdown: Countdown, now: Instant, next: In
   }
 }
 
+// When the count reaches a flexible hold, no other length within its limits would put liftoff
+// nearer to the aim, if every later hold lasted its usual length.
+pub proof fn earlier_holds_give_first(
+  countdown: Countdown,
+  now: Instant,
+  next: Instant,
+  hold: Hold,
+  other_length: Int,
+) {
+  require next == now + 1 and countdown.holds.has(hold)
+
+  spec then = countdown.read(next)
+  spec time_left = countdown.usual_holding_after(hold.at) - hold.at
+
+  claim if countdown.read(now).is_running
+      and then.count == hold.at
+      and countdown.aim is some(aim)
+      and hold.limits is some(limits)
+      and limits.shortest <= other_length <= limits.longest {
+    then.next_change is some(change)
+      and (change.at + time_left - aim).abs() <= (next + other_length + time_left - aim).abs()
+  }
+
+  if countdown.resumes is some(start) {
+    place = walk(countdown.count, start, countdown.holds, countdown.aim, now)
+    walk_in_two(countdown.count, start, countdown.holds, countdown.aim, now, next)
+    walk_to_next_hold(place.count, place.resumes, countdown.holds, countdown.aim, next)
+  }
+}
+
+// Whatever lengths the holds ahead might take within their limits, liftoff would be no nearer to
+// the aim than it is. So it's on the aim if any would put it there. `lengths` has one for each
+// hold.
+pub proof fn liftoff_is_nearest_the_aim(countdown: Countdown, now: Instant, lengths: [Int]) {
+  require are_allowed(lengths, countdown.holds)
+
+  spec told = countdown.read(now)
+  spec resumes = if told.next_change is some(change) and change.kind is :resume {
+    change.at
+  } else {
+    now
+  }
+
+  spec other_liftoff = resumes - told.count + holding_with(lengths, told.count, countdown.holds)
+
+  claim if told.aim is some(aim) {
+    (told.liftoff - aim.at).abs() <= (other_liftoff - aim.at).abs()
+  }
+
+  holding_is_within_extents(lengths, told.count, countdown.holds)
+}
+
+spec fn are_allowed(lengths: [Int], holds: [Hold]) -> Bool {
+  lengths.size == holds.size and every i in 0..holds.size {
+    match holds[i].limits {
+      some(limits) => limits.shortest <= lengths[i] <= limits.longest
+      none => lengths[i] == holds[i].length
+    }
+  }
+}
+
+// The time in the holds ahead of `count`, if they take these lengths.
+spec fn holding_with(lengths: [Int], count: Int, holds: [Hold]) -> Int {
+  hold = holds.first() else return 0
+  length = lengths.first() else return 0
+  (if hold.at > count { length } else { 0 }) + holding_with(lengths[1..], count, holds[1..])
+}
+
 // The count neither stops nor starts before the change that was announced, which comes on time.
 pub proof fn next_change_is_right(countdown: Countdown, now: Instant, later: Instant) {
   require now <= later
@@ -192,6 +260,16 @@ spec fn projected_liftoff(count: Int, resumes: Int, holds: [Hold], aim: Int?) ->
   target = aim else return unheld + holding_ahead(count, holds, :usual)
   soonest = unheld + holding_ahead(count, holds, :shortest)
   max(soonest, min(target, unheld + holding_ahead(count, holds, :longest)))
+}
+
+proof fn holding_is_within_extents(lengths: [Int], count: Int, holds: [Hold]) {
+  require are_allowed(lengths, holds)
+
+  claim holding_ahead(count, holds, :shortest)
+    <= holding_with(lengths, count, holds)
+    <= holding_ahead(count, holds, :longest)
+
+  if holds.size > 0 { holding_is_within_extents(lengths[1..], count, holds[1..]) }
 }
 
 proof fn no_hold_between(count: Int, later: Int, holds: [Hold], extent: Extent) {
