@@ -151,6 +151,11 @@ pub fn State.receive(edit self, order: Order, now: Instant) -> Outcome {
     if past < now { @in_force(past) == (old self).in_force(past) }
   }
 
+  // No order makes the count jump, except back into a hold.
+  claim if (old self).in_force(now) is some(was) {
+    @in_force(now) is some(next) and follows_on(was.countdown.read(now), next.countdown.read(now))
+  }
+
   // An order whose number has been used changes nothing, and one that's carried out uses its
   // number.
   claim if (old self).records.row(order.number) is not none { identical(self, old self) }
@@ -176,6 +181,7 @@ pub fn State.receive(edit self, order: Order, now: Instant) -> Outcome {
   if @screen(order, now) is some(outcome) { return outcome }
   outcome: Outcome = {
     @carry_out(order.command, now)
+    proof obeyed_order_follows_on(order.command, now, old self, self)
     Outcome.carried_out(now)
   } catch refusal {
     :refused(refusal)

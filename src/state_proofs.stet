@@ -43,3 +43,26 @@ proof fn latest_row_is_in_force(state: State, instant: Instant) {
 
   if instant > 0 { latest_row_is_in_force(state, instant - 1) }
 }
+
+proof fn obeyed_order_follows_on(command: Command, now: Instant, before: State, after: State) {
+  require before.reason_to_refuse(command, now) is none and is_obeyed(command, now, before, after)
+
+  claim if before.in_force(now) is some(was) {
+    after.in_force(now) is some(next)
+      and follows_on(was.countdown.read(now), next.countdown.read(now))
+  }
+
+  match command {
+    :milestone(_, _) => same_history_has_same_launch(before, after, now)
+    :start(_) => latest_row_is_in_force(before, now)
+    else => {}
+  }
+}
+
+proof fn same_history_has_same_launch(before: State, after: State, instant: Instant) {
+  require has_same_history(before, after)
+
+  claim after.in_force(instant) == before.in_force(instant)
+
+  if instant > 0 { same_history_has_same_launch(before, after, instant - 1) }
+}
