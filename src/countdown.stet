@@ -133,7 +133,6 @@ fn Countdown.liftoff_from(self, count: Count, resumes: HoldEnd) -> Int {
   aim = @aim else return resumes + time_to_liftoff(count, @holds, :usual)
   soonest = resumes + time_to_liftoff(count, @holds, :shortest)
   latest = resumes + time_to_liftoff(count, @holds, :longest)
-  proof extents_are_in_order(count, @holds)
   aim.clamp(soonest, latest)
 }
 

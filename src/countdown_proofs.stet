@@ -199,7 +199,6 @@ pub proof fn liftoff_after_a_hold_is_right(
   }
 
   count_is_still_in_a_hold(countdown, now, later)
-  next_change_is_right(countdown, now, later)
   if countdown.resumes is some(start) {
     place = walk(countdown.count, start, countdown.holds, countdown.aim, now)
     walk_in_two(countdown.count, start, countdown.holds, countdown.aim, now, later)
@@ -209,9 +208,14 @@ pub proof fn liftoff_after_a_hold_is_right(
   if told.count < 0 and later < (told.next_change?.at else later + 1) {
     prove then.count == told.count + later - now - held and then.count < 0
     prove not countdown.holds.any(hold => told.count < hold.at <= then.count)
-    no_hold_between(told.count, then.count, countdown.holds, :shortest)
-    no_hold_between(told.count, then.count, countdown.holds, :usual)
-    no_hold_between(told.count, then.count, countdown.holds, :longest)
+
+    // So the same holds are ahead, however long they're reckoned to be.
+    prove every extent: Extent {
+      holding_ahead(then.count, countdown.holds, extent)
+        == holding_ahead(told.count, countdown.holds, extent)
+    } by {
+      no_hold_between(told.count, then.count, countdown.holds, extent)
+    }
   }
 }
 
@@ -350,7 +354,6 @@ proof fn walk_keeps_liftoff(count: Int, resumes: Int, holds: [Hold], aim: Int?, 
     ends = arrives + settled_length(hold, arrives, holds[1..], aim)
     walk_keeps_liftoff(hold.at, ends, holds[1..], aim, now)
     first_hold_keeps_liftoff(count, resumes, holds, aim)
-    first_hold_keeps_liftoff(place.count, place.resumes, holds, aim)
   }
 }
 
@@ -371,6 +374,8 @@ proof fn first_hold_keeps_liftoff(count: Int, resumes: Int, holds: [Hold], aim: 
     }
 
   extents_are_in_order(hold.at, later)
+
+  // Each total is the first hold's share and the later ones'.
   if hold.at > count {
     holding_from_first(count, holds, :shortest)
     holding_from_first(count, holds, :usual)

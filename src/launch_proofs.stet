@@ -12,7 +12,6 @@ pub fn margin_can_be_trusted(launch: Launch, now: Instant, ordered: Instant, end
   if told.reading.count >= 0 or told.reading.is_running { return true }
   if changes_by(told.reading, ordered) { return true }
 
-  proof countdown.count_is_still_in_a_hold(launch.countdown, now, ordered)
   proof countdown.next_change_is_right(launch.countdown, now, ordered)
   proof countdown.liftoff_after_a_hold_is_right(launch.countdown, now, ordered, end - ordered)
   var directed = copy launch

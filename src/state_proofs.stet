@@ -52,17 +52,6 @@ proof fn obeyed_order_follows_on(command: Command, now: Instant, before: State, 
       and follows_on(was.countdown.read(now), next.countdown.read(now))
   }
 
-  match command {
-    :milestone(_, _) => same_history_has_same_launch(before, after, now)
-    :start(_) => latest_row_is_in_force(before, now)
-    else => {}
-  }
-}
-
-proof fn same_history_has_same_launch(before: State, after: State, instant: Instant) {
-  require has_same_history(before, after)
-
-  claim after.in_force(instant) == before.in_force(instant)
-
-  if instant > 0 { same_history_has_same_launch(before, after, instant - 1) }
+  // Nothing is in force before a start.
+  if command is :start(_) { latest_row_is_in_force(before, now) }
 }
