@@ -37,7 +37,7 @@ None.
 - Displays wait during each save. Orders get through while a save takes under two seconds, and on a slower disk they may expire.
 - A restart takes about a second longer so that time can't repeat, or up to five if the disk was slow or the machine's clock is behind.
 - While the disk fails, every request that needs a save gets `unavailable`. Samples need one each second.
-- Once a `hold`, `resume` or `recycle` has been saved, the first release can't open the folder.
+- Once a `hold`, `resume` or `recycle` has been saved, the first release can't open the folder. Once a flexible hold, an `aim` or a `resume aim` has been ordered, even if it was refused, no release from before them can.
 
 ### Decided by the owner
 - "A restart" is both the count's and the server's. The past survives a return to a milestone, and it survives a crash.

@@ -1,6 +1,6 @@
 # Countdown time server
 
-A UDP time server for a launch countdown. Displays ask it for the count, whether it's running and what changes next. The director plans holds, calls surprise ones and returns the count to a milestone. Every sample says whether liftoff is in an open window, and how much longer the hold can last. The whole history is saved, so any past instant can be looked up.
+A UDP time server for a launch countdown. Displays ask it for the count, whether it's running and what changes next. The director plans holds, calls surprise ones, aims at a liftoff time and returns the count to a milestone. Every sample says whether liftoff is in an open window, and how much longer the hold can last. The whole history is saved, so any past instant can be looked up.
 
 ## Running it
 Build the server and the director's console, and start the server. It keeps its history in `--data`, which is `data` by default.
@@ -32,6 +32,26 @@ Set up a count and run it:
 
 The console exits with 1 if the server says no, 2 for a bad command line, 3 if it couldn't get through, and 4 if an order may or may not have been carried out. Only orders need the key.
 
+### Flying to an aim
+A flexible hold has a usual length, a shortest and a longest. With an aim, it stretches or shrinks to put liftoff on that time. In a new folder, before noon:
+
+    console start T-01:00:00
+    console plan T-00:20:00 00:10:00 00:02:00 00:20:00
+    console plan T-00:04:00 00:15:00 00:05:00 00:30:00
+    console windows 2040-01-08T13:20:00Z/2040-01-08T13:40:00Z
+    console resume 2040-01-08T12:00:00Z
+    console aim 2040-01-08T13:30:00Z
+
+Liftoff would have been at 13:25. Now the first hold is to take 15 minutes, and a sample has `liftoff` at 13:30, with 23 minutes of `slack`. Then something goes wrong:
+
+    console hold         # at 12:10
+    console sample       # at 12:20: liftoff is still 13:30, and slack is 13 minutes
+    console resume aim   # at 12:20: the count runs at once
+
+The first hold shrinks to 5 minutes, from 12:50. The second keeps its 15, from 13:11, and liftoff is at 13:30.
+
+A hold's length is settled when the count reaches it. It takes the length within its limits that would put liftoff nearest the aim if every later hold lasted its usual length. So earlier holds give first, and later ones are kept in reserve. The holds follow the aim even if it's outside every window, and that liftoff is flagged.
+
 ## The protocol
 A request is one datagram of text, `VERB TAG ARGUMENTS`, **padded with spaces to at least 512 bytes**, and at most 8,192. The tag is any 1 to 32 visible ASCII characters. The reply is `ok TAG name=value …` or `error TAG REASON`. If none comes, ask again. In bash:
 
@@ -59,9 +79,11 @@ Times are RFC 3339, to the millisecond. A length is `HH:MM:SS` or `HH:MM:SS.mmm`
 | `window` | `OPENS/CLOSES` of the window that liftoff is in, or else the next one, or else the last |
 | `hold_min`, `hold_max` | How much longer the hold must last, and can last, to meet that window |
 | `hold_last` | How much longer it can last before the last window is lost |
+| `aim` | The aim's time. This and `slack` are only there while an aim is set |
+| `slack` | How much longer the hold can last before liftoff is after the aim. It's `none` if that's too late already, and after liftoff |
 | `clock` | `off` if the server's time is over 250 ms from its machine's, and otherwise `ok` |
 
-While the count runs, the margins are for a hold called now. `window` and the margins are `none` if no window can be met, and after liftoff.
+`next`, `liftoff` and the margins follow the lengths that flexible holds will really take, under the present aim. While the count runs, the margins and `slack` are for a hold called now. `window` and the margins are `none` if no window can be met, and after liftoff.
 
 ### Orders
 `NUMBER` and `ISSUED` are the `next_order` and `time` of a `status` from the last 5 seconds. `SIGNATURE` is the HMAC-SHA-256 of `NUMBER ISSUED COMMAND`, with one space between words, under `DIRECTOR_KEY`, in hex. It's always safe to send the same order again, so do that after `unavailable` or no reply.
@@ -71,12 +93,15 @@ While the count runs, the margins are for a hold called now. `window` and the ma
 | `start COUNT` | Sets the first count, and holds there |
 | `windows OPENS/CLOSES …` | Replaces the windows. Both ends count as open, and windows mustn't overlap |
 | `plan COUNT LENGTH`, `cancel COUNT` | Adds or removes a planned hold that's still ahead |
+| `plan COUNT LENGTH SHORTEST LONGEST` | Adds a flexible hold, with SHORTEST ≤ LENGTH ≤ LONGEST. With no aim, it lasts LENGTH |
+| `aim TIME`, `aim none` | Sets or drops the aim. A hold that's under way still ends when it would have |
 | `hold` | Holds the count until it's resumed |
 | `resume`, `resume TIME` | Ends the current hold, now or at that time |
+| `resume aim` | Ends it at the time that puts liftoff on the aim with every later hold at its LENGTH, or now if that has passed. It's refused if `slack` is `none` |
 | `milestone NAME COUNT` | Names a count |
-| `recycle NAME` | Returns the count to that earlier milestone, and holds there |
+| `recycle NAME` | Returns the count to that earlier milestone, holds there and drops the aim |
 
-On a disk that has just filled, samples, `hold`, `resume` and `recycle` go on with any plan, by using the store's spare room of about 1 MB. Other orders may get `unavailable`, and then change nothing. Once that room is used up, every request that needs a save gets `unavailable`.
+On a disk that has just filled, samples, `hold`, `resume`, `recycle` and `aim` go on with any plan, by using the store's spare room of about 1 MB. Other orders may get `unavailable`, and then change nothing. Once that room is used up, every request that needs a save gets `unavailable`.
 
 The reasons for an error are listed in src/protocol.stet and src/refusal.stet, and NOTES.md has the finer rules. Replies aren't signed, and anyone who can reach the port may read the count, so keep it on the range's own network. Give each server its own key, or an order for one can be copied to another.
 
@@ -86,25 +111,32 @@ The proofs cover every plan, order and instant. They take the word of the store 
 
 **The count**
 - It stays exactly still during a hold. Between orders, it otherwise moves one millisecond each millisecond.
-- A running count stops at each planned hold for just its length, and nowhere else.
+- A running count stops at each planned hold, and nowhere else. A fixed hold lasts just its length, and so does a flexible one if there's no aim. With an aim, a flexible hold stays within its limits.
 - Unless an order comes first, it stops and starts just when `next` says, and reaches zero at the projected liftoff. In a hold with no set end, that liftoff is the one that `resume` would give now.
 - No change that the server saves makes it jump, except back into a hold.
+
+**The aim**
+- No lengths that the holds ahead could take within their limits would put liftoff nearer to the aim. So it's exactly on the aim if any would put it there.
+- Each flexible hold takes the length that would put liftoff nearest the aim if every later hold lasted its LENGTH.
+- Ending a hold within `slack` has liftoff no later than the aim. Ending it later, or at any time if `slack` is `none`, has liftoff after the aim.
+- `resume aim` puts liftoff exactly on the aim, unless it's refused.
+- `aim` changes neither the count nor `next`. A recycle drops the aim, and every order but those two keeps it.
 
 **The windows**
 - A projected liftoff is flagged exactly when it's outside every window, and the sample's text carries that flag.
 - `window` is the one that the table of fields names. `hold_min` and `hold_max` are the shortest and longest holds that meet it, and `hold_last` is the longest that meets any.
 - `can_meet` is `yes` exactly when some length of hold meets a window, or after liftoff, when liftoff was in one.
-- Ending a hold between `hold_min` and `hold_max` puts liftoff in `window`, and ending it after `hold_last` gets it flagged. That's so of the current hold, and of one that's called at any time before `next`. It supposes that no other order comes between.
+- Ending a hold between `hold_min` and `hold_max` puts liftoff in `window`, and ending it after `hold_last` gets it flagged. That's so of the current hold, and of one that's called at any time before `next`. It holds with or without an aim, and like the promise of `slack`, supposes that no other order comes between.
 
 **Orders,** once they've been read, and if the disk works
 - One that's in turn and in time is carried out, unless a reason to refuse it applies, and then it gets that reason. src/state_spec.stet says when each does.
 - The launch that it saves is the one that the table of commands describes, and nothing else changes. So `windows` and `milestone` leave the count alone, and `plan` and `cancel` keep every hold but the one that they name.
-- `hold`, `resume` and `recycle` add only the count to the history, and no copy of the plan.
+- `hold`, `resume`, `recycle` and `aim` add only the count and the aim to the history, and no copy of the plan.
 - A refused order leaves the launch and the milestones as they were. A repeated one gets its first answer, and like one that's late or out of turn, changes nothing.
 - An order is only carried out if the signature of all its words has passed the library's check, and only confirmed once the store has saved it. The server has no other use for the key, so it can't give away a signature.
 
 **The past**
-- Looking up an instant finds the latest launch that was saved at or before it, with the count where the latest `hold`, `resume` or `recycle` since then put it. No change edits a row of the history or an order's outcome.
+- Looking up an instant finds the latest launch that was saved at or before it, with the count and the aim as the latest `hold`, `resume`, `recycle` or `aim` since then left them. No change edits a row of the history or an order's outcome.
 - Every sample comes from that lookup, and is only given for an instant that the clock has reached and that the server has reserved on disk.
 - Such an instant keeps its sample through any number of later orders and restarts, whatever the machine's clock reads. This is proved of the real clock and state, taking one event at a time, with a restart that finds all that was saved (src/timekeeper_proofs.stet). That the server runs that way is only tested.
 - The server's time never goes back. Between restarts, it keeps the pace of the machine's steady clock, except that each order takes a millisecond of its own.
@@ -122,8 +154,8 @@ The proofs cover every plan, order and instant. They take the word of the store 
 - The few lines that join the proved parts: passing an order's change on to the store, and putting a sample's text or an order's outcome in the reply.
 - That a request gets a reply at all, and for the instant that it asked about.
 - That a wrong signature fails the check, and that a stranger gets the same replies under two keys.
-- That samples and a hold get through on a slow disk. That they, `resume` and `recycle` get through on one that has just filled up, with plans of every size.
-- That a folder from the first release opens, with the same past and the same answers to repeated orders.
+- That samples and a hold get through on a slow disk. That they, `resume`, `recycle` and `aim` get through on one that has just filled up, with plans of every size.
+- That folders from both earlier releases open, with the same past and the same answers to repeated orders.
 - That a burst of orders on a fast disk doesn't push the server's time ahead.
 - That the reservation is within 10 seconds of the latest time that was told, reading `--confirm-time`, and a refusal's exit code and message.
 - That the server's time is set from the machine's at startup, the `clock` field, and the console.
