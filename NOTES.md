@@ -15,6 +15,8 @@ None.
 9. The size of the plan never decides whether the director can stop the count.
 10. With an aim, liftoff is exactly on it whenever the flexible holds ahead allow that, and is otherwise as near as they allow.
 11. A flexible hold stays within its limits, and ends when displays were told, unless the director overrides it.
+12. A schedule that I'm shown has every hold that's ahead, and no other.
+13. Unless the director gives another order, or the count is in a hold with no set end, it stops and starts just when the schedule said.
 
 ## Other rules
 - A data folder has one count, and `start` works once. The count can never be moved forward. For another launch, recycle to a milestone or use a new folder.
@@ -28,15 +30,16 @@ None.
 - A flexible hold's length is settled when the count reaches it. No `aim`, `plan` or `cancel` changes it after that, even one in the same millisecond.
 - An aim is accepted even if it's out of reach or outside every window, and the holds follow it, even out of a window.
 - Only `aim none` and a recycle drop the aim. It stays set once its time has passed, and after liftoff, when `aim none` is refused too.
+- A schedule that's larger than its request gets `short`, and is never cut to fit (rules 7 and 12). The largest request has room for any plan.
 - An order that's in turn and in time uses up its number, even if it's refused.
 - The count runs on while the server is down, and planned holds begin and end on time.
 - The server takes the machine's time at startup, and ignores later jumps in it. Restart the server to adopt a corrected clock.
-- For the 30 minutes, any answer to `at` or to a signed order counts as telling the present time, since it depends on it. A new folder whose displays have only had `not_started` has told none.
+- For the 30 minutes, any answer to `at` or to a signed order counts as telling the present time, since it depends on it. So does a `short` for a schedule that didn't fit. A new folder whose displays have only had `not_started` has told none.
 - A confirmation is for one start. If that run is asked nothing, the next start needs one too.
 - The server's time never goes back. If the machine's clock is behind what has been told, even by mistake, the server runs on from there with `clock=off`.
 - Displays wait during each save. Orders get through while a save takes under two seconds, and on a slower disk they may expire.
 - A restart takes about a second longer so that time can't repeat, or up to five if the disk was slow or the machine's clock is behind.
-- While the disk fails, every request that needs a save gets `unavailable`. Samples need one each second.
+- While the disk fails, every request that needs a save gets `unavailable`. Samples and schedules need one each second.
 - Once a `hold`, `resume` or `recycle` has been saved, the first release can't open the folder. Once a flexible hold, an `aim` or a `resume aim` has been ordered, even if it was refused, no release from before them can.
 
 ### Decided by the owner
