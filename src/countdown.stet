@@ -30,6 +30,9 @@ fn Hold.length_at(self, extent: Extent) -> Length {
 type Count = Int where -units.max_length <= it <= units.last_instant + units.max_length
 type HoldEnd = Int where 0 <= it <= units.last_instant + units.max_length
 
+// A time in a schedule, which may be later than any instant that a request can name.
+type Projected = Int where 0 <= it <= units.last_instant + (max_holds + 2) * units.max_length
+
 // The count stands at `count` until the instant `resumes`, and runs from then on.
 data Stop { count: Count, resumes: HoldEnd } where count < resumes
 
@@ -73,7 +76,7 @@ fn last_stop(first: Stop, holds: [Hold], aim: Instant?, now: Instant) -> Stop {
 
 // The length that a hold takes if the count reaches it at `arrives`. The later holds are reckoned
 // at their usual lengths, which keeps them in reserve.
-fn settle(hold: Hold, arrives: Instant, later: [Hold], aim: Instant?) -> Length {
+fn settle(hold: Hold, arrives: Projected, later: [Hold], aim: Instant?) -> Length {
   proved require later.size <= max_holds
   claim result == settled_length(hold, arrives, later, aim)
 
@@ -210,6 +213,40 @@ fn next_change(position: Position, holds: [Hold], now: Instant) -> Change? {
   }
 
   Change { kind: :liftoff, at: now - position.count }
+}
+
+// ## The schedule
+
+// The count stops on `at` at the time `begins`, and runs again at `ends`.
+pub data ScheduledHold { at: Mark, begins: Int, ends: Int }
+
+pub data Schedule { time: Instant, holds: List<ScheduledHold>, liftoff: Int }
+
+// The holds that the count has yet to reach, soonest first. In a hold with no set end, their times
+// are as if the count resumed now.
+pub fn Countdown.schedule(self, now: Instant) -> Schedule {
+  position = @position(now)
+  resumes = position.resumes else now
+  Schedule {
+    time: now,
+    holds: holds_ahead(Stop { count: position.count, resumes }, @holds, @aim),
+    liftoff: @liftoff_from(position.count, resumes),
+  }
+}
+
+fn holds_ahead(first: Stop, holds: [Hold], aim: Instant?) -> List<ScheduledHold> {
+  proved require holds.size <= max_holds
+
+  var ahead = List<ScheduledHold>(), count: Int = first.count, resumes: Int = first.resumes
+  for index, hold in holds {
+    if hold.at <= count { continue }
+    begins = resumes + hold.at - count
+    count = hold.at
+    resumes = begins + settle(hold, begins, holds[index + 1..], aim)
+    ahead.push(ScheduledHold { at: hold.at, begins, ends: resumes })
+  }
+
+  ahead
 }
 
 // ## The director's changes

@@ -145,6 +145,35 @@ test "a hold can be resumed for the aim until the slack is used up" {
   expect countdown.resumes == ends and countdown.read(now).liftoff == 1200
 }
 
+// ## The schedule
+
+fn scheduled(now: Instant) -> Text {
+  holds = with_two_holds().schedule(now).holds
+  holds.map(hold => "{hold.at} from {hold.begins} to {hold.ends}").join(", ")
+}
+
+test scheduled {
+  999  => "-60 from 1040 to 1070, -1 from 1129 to 1134"
+  1039 => "-60 from 1040 to 1070, -1 from 1129 to 1134"
+  1040 => "-1 from 1129 to 1134"
+  1128 => "-1 from 1129 to 1134"
+  1129 => ""
+  2135 => ""
+}
+
+test "a schedule can run on past the last instant that a request can name" {
+  var countdown = Countdown.new(-units.max_length)
+  for i in 1..=max_holds {
+    countdown.plan_hold(0, Hold { at: -i, length: units.max_length })
+  }
+
+  countdown.set_aim(0, each(none, 0, units.last_instant))
+  countdown.resume(0, units.last_instant)
+  schedule = countdown.schedule(0)
+  expect schedule.liftoff == units.last_instant + (max_holds + 1) * units.max_length
+  expect schedule.holds.size == max_holds and schedule.holds.last()?.ends == schedule.liftoff - 1
+}
+
 // ## A clock that ticks
 // This model moves one millisecond at a time, and learns the future by ticking on.
 
@@ -255,6 +284,21 @@ fn Ticker.next_change(take self) -> Change? {
   }
 }
 
+// Ticks on to liftoff, and notes each time that the count stops and starts again.
+fn Ticker.holds_ahead(take self) -> List<ScheduledHold> {
+  if @hold_left is none { @hold_left = 0 }
+  while @hold_left != 0 { @tick() }
+  var ahead = List<ScheduledHold>()
+  while @count < 0 {
+    @tick()
+    begins = @now
+    while @hold_left != 0 { @tick() }
+    if @now > begins { ahead.push(ScheduledHold { at: @count, begins, ends: @now }) }
+  }
+
+  ahead
+}
+
 fn Countdown.take_step(edit self, now: Instant, step: Step) -> Bool {
   {
     match step {
@@ -291,6 +335,9 @@ test "the countdown agrees with a clock that ticks" (steps: List<Step>) {
         earliest_liftoff: Ticker { ..later, hold_left: 0 }.liftoff(),
         aim: later.aim.map(at => Aim { at, slack: later.slack(at) }),
       }
+
+      expect countdown.schedule(later.now)
+        == Schedule { time: later.now, holds: later.holds_ahead(), liftoff: later.liftoff() }
 
       later.tick()
     }
