@@ -878,6 +878,161 @@ test "bad limits and aims are refused" {
   })
 }
 
+// ## The schedule
+
+fn schedule(padded_to: Size = protocol.min_request_size) -> Text {
+  send_unpadded("crew", "schedule 1".pad_end(padded_to))
+}
+
+fn listed(count: Str, from: Str, until: Str) -> Text { "{count}.000/{today(from)}/{today(until)}" }
+
+// Waits for that time, and checks every byte of the schedule.
+fn expect_schedule(time: Str, holds: [Text], liftoff: Str) {
+  var expected = "ok 1 time={today(time)} holds={holds.size}"
+  for index, hold in holds { expected.add(" hold{index + 1}={hold}") }
+  wait_until(today_ms(time))
+  expect schedule() == "{expected} liftoff={today(liftoff)}"
+  expect field(sample_for(time), "liftoff") == today(liftoff)
+}
+
+// For a count that has both of its flexible holds ahead.
+fn both_holds(first: (Str, Str), second: (Str, Str)) -> List<Text> {
+  [listed("T-00:20:00", first.0, first.1), listed("T-00:04:00", second.0, second.1)]
+}
+
+test "a schedule gives each hold's count and times, and saves no order" {
+  with_flexible_count(none, () => {
+    saved = saved_orders()
+    wait_until(today_ms("12:05"))
+    expect schedule().replace(today("12:00")[..10], "2040-01-08").words().list() == [
+      "ok",
+      "1",
+      "time=2040-01-08T12:05:00.000Z",
+      "holds=2",
+      "hold1=T-00:20:00.000/2040-01-08T12:40:00.000Z/2040-01-08T12:50:00.000Z",
+      "hold2=T-00:04:00.000/2040-01-08T13:06:00.000Z/2040-01-08T13:21:00.000Z",
+      "liftoff=2040-01-08T13:25:00.000Z",
+    ]
+
+    expect saved_orders() == saved
+  })
+}
+
+test "a schedule follows the aim" {
+  with_flexible_count("13:30", () => {
+    expect_schedule("12:05", both_holds(("12:40", "12:55"), ("13:11", "13:26")), "13:30")
+    direct_at("12:06", "aim {today("14:00")}")
+    expect_schedule("12:07", both_holds(("12:40", "13:00"), ("13:16", "13:46")), "13:50")
+  })
+}
+
+test "in a hold with no set end, a schedule is as if the count resumed now" {
+  with_flexible_count("13:30", () => {
+    direct_at("12:10", "hold")
+    expect_schedule("12:20", both_holds(("12:50", "12:55"), ("13:11", "13:26")), "13:30")
+    expect_schedule("12:28", both_holds(("12:58", "13:00"), ("13:16", "13:26")), "13:30")
+    direct_at("12:29", "resume {today("12:43")}")
+    expect_schedule("12:30", both_holds(("13:13", "13:15"), ("13:31", "13:36")), "13:40")
+    expect_hold("T-00:20:00", "13:13", "13:15")
+    expect_hold("T-00:04:00", "13:31", "13:36")
+  })
+}
+
+test "a hold leaves the schedule in the millisecond in which the count reaches it" {
+  with_flexible_count(none, () => {
+    holds = both_holds(("12:40", "12:50"), ("13:06", "13:21"))
+    (time, passed) = each(("12:39:59.999", 0), ("12:40", 1), ("13:06", 2), ("13:30", 2))
+    expect_schedule(time, holds[passed..], "13:25")
+  })
+}
+
+test "a schedule follows a changed plan, and is the same after a restart" {
+  with_flexible_count(none, () => {
+    direct_at("12:05", "plan T-00:30:00 00:03:00")
+    _ = direct("cancel T-00:04:00")
+    holds = [listed("T-00:30:00", "12:30", "12:33"), listed("T-00:20:00", "12:43", "12:53")]
+    expect_schedule("12:06", holds, "13:13")
+    power_loss()
+    start([])
+    expect_schedule("12:07", holds, "13:13")
+  })
+}
+
+test "after a recycle, the holds after the milestone are ahead again" {
+  with_flexible_count(none, () => {
+    _ = direct("milestone late T-00:20:00")
+    if each(false, true) {
+      direct_at("13:00", "recycle late")
+      expect_schedule("13:02", [listed("T-00:04:00", "13:18", "13:33")], "13:37")
+    } else {
+      direct_at("13:00", "recycle top")
+      expect_schedule("13:02", both_holds(("13:42", "13:52"), ("14:08", "14:23")), "14:27")
+    }
+  })
+}
+
+test "there's no schedule before the count is started, and it takes no argument" {
+  with_server(() => {
+    expect schedule() == "error 1 not_started"
+    expect send("crew", "schedule 1 all") == "error 1 malformed"
+    _ = direct("milestone top T-01:00:00")
+    expect schedule() == "error 1 not_started"
+
+    _ = direct("start T-01:00:00")
+    shown = schedule()
+    now = time_of(shown)
+    expect shown == "ok 1 time={instant(now)} holds=0 liftoff={instant(now + 3_600_000)}"
+    expect send("crew", "schedule 1 all") == "error 1 malformed"
+    expect schedule(padded_to: 511) == "error 1 short"
+  })
+}
+
+test "a schedule that's larger than its request gets `short`, and is never cut to fit" {
+  with_server(() => {
+    _ = direct("start T-01:00:00")
+    holds = each(7, 100)
+    plan_holds(holds)
+    whole = schedule(padded_to: protocol.max_request_size)
+    expect field(whole, "holds") == "{holds}" and whole.count("=T-") == holds
+    expect schedule() == "error 1 short"
+
+    // The reply ends with a newline.
+    expect schedule(padded_to: whole.size) == "error 1 short"
+    expect schedule(padded_to: whole.size + 1).size == whole.size
+  })
+}
+
+test "a crew that asks while a hold is being saved is shown the liftoff that the past keeps" {
+  with_server(() => {
+    start_running()
+    _ = direct("plan T-00:04:00 00:02:00")
+    hold = prepare("hold")
+    set_disk_fault(:slow(400ms))
+    (answer, shown) = simulate(
+      only: [],
+      () => tasks.all(
+        () => send("racing director", hold),
+        () => List.filled_by(3, _ => send("crew", "schedule 1")),
+      ),
+    )
+
+    expect answer.starts_with("ok")
+    for reply in shown {
+      past = send("historian", "at x {field(reply, "time")}")
+      expect field(reply, "liftoff") == field(past, "liftoff")
+    }
+  })
+}
+
+test "no schedule is shown while the disk fails" {
+  with_server(() => {
+    start_running()
+    wait(2s)
+    set_disk_fault(:error)
+    expect schedule() == "error 1 unavailable"
+  })
+}
+
 // ## The console
 
 fn run_console(words: Str, key: Str = director_key) -> scenarios.CommandResult {
@@ -1195,6 +1350,7 @@ test "a server that sat unasked counts as stopped" {
 test "a folder that has told no time starts after any gap" {
   with_server(() => {
     if each(false, true) { expect sample() == "error x not_started" }
+    if each(false, true) { expect schedule() == "error 1 not_started" }
     send_sigterm()
     move_clock(24h)
     expect try_start("--confirm-time yesterday").exit_code() == 2

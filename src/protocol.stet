@@ -1,24 +1,27 @@
 // Reads requests and writes replies. README.md describes both.
-import ./countdown { Aim }
+import ./countdown { Aim, Schedule, ScheduledHold }
 import ./launch { Sample }
 import ./notation { format_count, format_instant, format_length }
 import ./windows { Margin }
 
-// Every reply fits in this many bytes, and a request has to be padded to as many. So a request
-// with a forged sender can't make the server send its victim more than the forger sent.
+// Every reply but a long schedule fits in this many bytes, and a request has to be padded to as
+// many. So a request with a forged sender can't make the server send its victim more than the
+// forger sent.
 pub const min_request_size = 512
+
+// Every schedule fits in this many.
 pub const max_request_size = 8192
 
 // The client chooses this, and the reply repeats it.
 pub type Tag = Text where 1 <= it.size <= 32 and it.bytes.all(byte => '!' <= byte <= '~')
 
-pub type Verb = sample | at | status | order
+pub type Verb = sample | at | schedule | status | order
 
 pub data Request { verb: Verb, tag: Tag, arguments: List<Text> }
 
 // Why a request got an error. The client is told the case's name.
 pub type Problem =
-  | short        // The request wasn't padded.
+  | short        // The request wasn't padded enough.
   | malformed    // Its arguments can't be read.
   | forbidden    // It isn't signed with the director's key.
   | unavailable  // The disk has failed.
@@ -75,6 +78,17 @@ fn format_margin(known: Margin?) -> Text {
 
 fn format_aim(aim: Aim) -> Text {
   "aim={format_instant(aim.at)} slack={aim.slack.map(slack => format_length(slack)) else "none"}"
+}
+
+pub fn format_schedule(schedule: Schedule) -> Text {
+  var fields: List<Text> = ["time={format_instant(schedule.time)}", "holds={schedule.holds.size}"]
+  for index, hold in schedule.holds { fields.push(format_hold(index + 1, hold)) }
+  fields.push("liftoff={format_instant(schedule.liftoff)}")
+  fields.join(" ")
+}
+
+fn format_hold(number: Int, hold: ScheduledHold) -> Text {
+  "hold{number}={format_count(hold.at)}/{format_instant(hold.begins)}/{format_instant(hold.ends)}"
 }
 
 pub fn format_clock(is_off: Bool) -> Str {

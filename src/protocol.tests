@@ -82,6 +82,22 @@ test "the longest reply fits in the shortest request" {
   expect reply.size <= min_request_size
 }
 
+fn longest_schedule_reply(holds: Size) -> Text {
+  last = units.last_instant + (countdown.max_holds + 1) * units.max_length
+  hold = ScheduledHold { at: -units.max_length, begins: last, ends: last }
+  schedule = Schedule { time: units.last_instant, holds: List.filled(holds, hold), liftoff: last }
+  ok_reply("t".repeat(32), format_schedule(schedule))
+}
+
+test "a schedule fits in as many bytes as README.md says" {
+  for holds in 0..=countdown.max_holds {
+    expect longest_schedule_reply(holds).size <= 110 + 75 * holds
+  }
+
+  expect longest_schedule_reply(5).size <= min_request_size
+  expect longest_schedule_reply(countdown.max_holds).size <= max_request_size
+}
+
 // ## A display's reading of a sample
 
 fn read_flag(text: Str, yes: Str, no: Str) -> Bool? {

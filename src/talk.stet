@@ -61,7 +61,9 @@ fn respond(key: keys.Key, request: Request, size: Size) -> Text {
     }
   }
 
-  protocol.ok_reply(request.tag, fields)
+  // Only a schedule can be this long. Part of one would hide holds from the crew.
+  reply = protocol.ok_reply(request.tag, fields)
+  if reply.size > size { protocol.error_reply(request.tag, Problem.short.name) } else { reply }
 }
 
 fn answer(key: keys.Key, request: Request) -> Text {
@@ -70,8 +72,7 @@ fn answer(key: keys.Key, request: Request) -> Text {
 
   match (request.verb, request.arguments[..]) {
     (:sample, []) => {
-      // This tells no time, so a new folder stays new. No order is tried before a reservation.
-      if database.state().reserved_through == 0 { fail Problem.not_started }
+      refuse_if_new()
       now = timekeeper.now()
       "{sample_at(now)} {clock_field()}"
     }
@@ -79,6 +80,10 @@ fn answer(key: keys.Key, request: Request) -> Text {
       instant = notation.parse_instant(text) else fail Problem.malformed
       if instant > timekeeper.now() { fail Problem.future }
       sample_at(instant)
+    }
+    (:schedule, []) => {
+      refuse_if_new()
+      schedule_at(timekeeper.now())
     }
     (:status, []) => {
       now = timekeeper.now()
@@ -90,6 +95,11 @@ fn answer(key: keys.Key, request: Request) -> Text {
     }
     else => fail Problem.malformed
   }
+}
+
+// This tells no time, so a new folder stays new. No order is tried before a reservation.
+fn refuse_if_new() {
+  if database.state().reserved_through == 0 { fail Problem.not_started }
 }
 
 fn obey(signed: director.Signed) -> Outcome {
@@ -131,6 +141,11 @@ fn sample_at(instant: Instant) -> Text {
 
   launch = database.state().launch_at(instant) else fail Problem.not_started
   protocol.format_sample(launch.sample(instant))
+}
+
+fn schedule_at(instant: Instant) -> Text {
+  launch = database.state().launch_at(instant) else fail Problem.not_started
+  protocol.format_schedule(launch.countdown.schedule(instant))
 }
 
 fn clock_field() -> Str { protocol.format_clock(timekeeper.is_off()) }
