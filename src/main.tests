@@ -1073,6 +1073,40 @@ test "the console flies a count to an aim" {
   })
 }
 
+test "the console prints a schedule's fields, one to a line, with no key" {
+  with_flexible_count(none, () => {
+    wait_until(today_ms("12:05"))
+    shown = run_console("schedule", key: "")
+    expect shown.exit_code == 0
+      and shown.stdout.lines() == [
+        "time={today("12:05")}",
+        "holds=2",
+        "hold1={listed("T-00:20:00", "12:40", "12:50")}",
+        "hold2={listed("T-00:04:00", "13:06", "13:21")}",
+        "liftoff={today("13:25")}",
+      ]
+
+    refused = run_console("schedule all", key: "")
+    expect refused.exit_code == 1 and refused.stderr.contains("malformed")
+  })
+}
+
+test "the console shows every hold of the largest plan" {
+  with_server(() => {
+    _ = direct("start T-01:00:00")
+    plan_holds(100)
+    resumed_at = direct("resume")
+    lines = run_console("schedule", key: "").stdout.lines().map(line => Text(line))
+    holds = List.filled_by(100, i => {
+      count = -500_000 + 5000 * i
+      begins = resumed_at + 3_600_000 + count + 60_000 * i
+      "hold{i + 1}={notation.format_count(count)}/{instant(begins)}/{instant(begins + 60_000)}"
+    })
+
+    expect lines[1..] == ["holds=100"] + holds + ["liftoff={instant(resumed_at + 9_600_000)}"]
+  })
+}
+
 test "the console keeps trying an order, and says when it doesn't know the outcome" {
   with_server(() => {
     start_running()

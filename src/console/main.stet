@@ -15,7 +15,7 @@ const attempt_time = 400ms
 // Sends a request or an order to a countdown server.
 data Options {
   server: settings.Peer,  // where the server listens
-  words: Words,           // sample, at TIME, status, or an order such as hold
+  words: Words,           // sample, at TIME, schedule, status, or an order such as hold
 }
 
 type Words = List<Text> where it.size > 0
@@ -42,7 +42,7 @@ fn wait_for_answer(socket: net.Socket, tag: Str) -> Answer? {
   tasks.limit_waits(attempt_time, () => {
     loop {
       var bytes = List<u8>()
-      match Udp.receive(socket, edit bytes, protocol.min_request_size) {
+      match Udp.receive(socket, edit bytes, protocol.max_request_size) {
         :ok(_, _) | :refused => {}
         :closed | :timed_out | :canceled | :malformed => return none
       }
@@ -56,7 +56,10 @@ fn wait_for_answer(socket: net.Socket, tag: Str) -> Answer? {
 // Returns none if the server never answered, or was unavailable throughout.
 fn ask(socket: net.Socket, verb: protocol.Verb, arguments: Str) -> Answer? fails Failure {
   tag = codec.hex(Random.bytes(8))
-  request = "{verb.name} {tag} {arguments}".pad_end(protocol.min_request_size)
+
+  // No reply is larger than its request, and a schedule may be long.
+  size = if verb is :schedule { protocol.max_request_size } else { protocol.min_request_size }
+  request = "{verb.name} {tag} {arguments}".pad_end(size)
   if request.size > protocol.max_request_size { fail :too_long }
   for _ in 0..max_attempts {
     _ = Udp.write(socket, request)  // A send that fails is like one that's lost.
