@@ -14,18 +14,18 @@ class Client:
         self.socket.settimeout(1)
         self.sent = 0
 
-    def ask(self, verb, arguments=""):
+    def ask(self, verb, arguments="", size=512):
         """Returns an answer's fields, or an error's reason. The tag is as long as it may be."""
         self.sent += 1
         tag = f"{self.sent:032}"
         for _ in range(30):
-            self.socket.send(f"{verb} {tag} {arguments}".ljust(512).encode())
+            self.socket.send(f"{verb} {tag} {arguments}".ljust(size).encode())
             try:
                 while (reply := self.socket.recv(9000)).split()[1] != tag.encode():
                     pass
             except socket.timeout:
                 continue
-            assert len(reply) <= 512
+            assert len(reply) <= size
             kind, _, *words = reply.decode().split()
             return dict(word.split("=") for word in words) if kind == "ok" else words[0]
         raise TimeoutError(verb)
@@ -39,6 +39,18 @@ class Client:
     def must_order(self, command):
         answer = self.order(command)
         assert "time" in answer, answer
+
+
+def expect_whole_schedule(client):
+    """All 100 holds have to be ahead. Returns the schedule's fields."""
+    schedule = client.ask("schedule", size=8192)
+    names = [f"hold{number}" for number in range(1, 101)]
+    assert list(schedule) == ["time", "holds", *names, "liftoff"] and schedule["holds"] == "100"
+    counts, begins, ends = zip(*(schedule[name].split("/") for name in names))
+    assert list(counts) == [f"T-{hour:02}:00:00.000" for hour in range(100, 0, -1)]
+    times = [schedule["time"], *(each for hold in zip(begins, ends) for each in hold)]
+    assert times == sorted(set(times)) and times[-1] < schedule["liftoff"]
+    return schedule
 
 
 def give_largest_plan(director):
@@ -55,6 +67,8 @@ def give_largest_plan(director):
     director.must_order("resume 8999-12-31T23:59:59.999Z")
     sample = director.ask("sample")
     assert sample["liftoff"].startswith("9115-") and sample["in_window"] == "no", sample
+    assert expect_whole_schedule(director)["liftoff"] == sample["liftoff"]
+    assert director.ask("schedule") == "short"
 
 
 def make_plan_flexible(director):
@@ -66,6 +80,7 @@ def make_plan_flexible(director):
     director.must_order("resume aim")
     sample = director.ask("sample")
     assert sample["liftoff"] == sample["aim"] == aim and sample["in_window"] == "yes", sample
+    assert expect_whole_schedule(director)["liftoff"] == aim
 
 
 def watch(until):
@@ -73,6 +88,14 @@ def watch(until):
     while not until.done() and len(told) < 5000:
         told.append(display.ask("sample"))
     return told
+
+
+def watch_schedule(until):
+    crew, shown = Client(), []
+    while not until.done() and len(shown) < 5000:
+        schedule = expect_whole_schedule(crew)
+        shown.append((schedule["time"], schedule["liftoff"]))
+    return shown
 
 
 def give_orders(director):
@@ -83,7 +106,7 @@ def give_orders(director):
 
 def send_rubbish():
     stranger, rng = Client(), random.Random(1)
-    for verb in [b"", b"sample x ", b"at x ", b"order x "]:
+    for verb in [b"", b"sample x ", b"at x ", b"schedule x ", b"order x "]:
         for size in [0, 1, 512, 8192 - len(verb), 60_000]:
             stranger.socket.send(verb + bytes(rng.choices(b" 0-:.T/", k=size)))
 
@@ -97,10 +120,15 @@ try:
     make_plan_flexible(director)
     send_rubbish()
 
-    with ThreadPoolExecutor(9) as pool:
+    with ThreadPoolExecutor(10) as pool:
         orders = pool.submit(give_orders, director)
+        shown = pool.submit(watch_schedule, orders)
         told = [sample for display in pool.map(watch, [orders] * 8) for sample in display]
         orders.result()
+
+    assert shown.result()
+    for instant, liftoff in shown.result():
+        assert director.ask("at", instant)["liftoff"] == liftoff
 
     # On a real clock, many of these samples share a millisecond with the start of an order.
     assert told

@@ -43,5 +43,9 @@ expect_equal "$(console sample | field count)" T-01:00:00.000
 expect_equal "$(console at "$held_at" | field count)" "$held_count"
 expect_equal "$(console at "$(field time <<< "$running")")" "$running"
 
+# This schedule is too long for the shortest request.
+for minute in $(seq 10 19); do console plan "T-00:$minute:00" 00:01:00; done
+expect_equal "$(DIRECTOR_KEY='' console schedule | grep -c '^hold[0-9]*=T-')" 10
+
 kill "$pid"
 wait "$pid"
