@@ -225,6 +225,8 @@ pub data Schedule { time: Instant, holds: List<ScheduledHold>, liftoff: Int }
 // The holds that the count has yet to reach, soonest first. In a hold with no set end, their times
 // are as if the count resumed now.
 pub fn Countdown.schedule(self, now: Instant) -> Schedule {
+  claim result.time == now and result.liftoff == @read(now).liftoff
+
   position = @position(now)
   resumes = position.resumes else now
   Schedule {
@@ -236,9 +238,16 @@ pub fn Countdown.schedule(self, now: Instant) -> Schedule {
 
 fn holds_ahead(first: Stop, holds: [Hold], aim: Instant?) -> List<ScheduledHold> {
   proved require holds.size <= max_holds
+  claim pauses_of(result) == pauses(first.count, first.resumes, holds, aim)
 
   var ahead = List<ScheduledHold>(), count: Int = first.count, resumes: Int = first.resumes
   for index, hold in holds {
+    invariant count >= first.count and resumes >= 0
+    invariant count == first.count or count < 0
+    invariant resumes <= first.resumes + count - first.count + index * units.max_length
+    invariant pauses_of(ahead) + pauses(count, resumes, holds[index..], aim)
+      == pauses(first.count, first.resumes, holds, aim)
+
     if hold.at <= count { continue }
     begins = resumes + hold.at - count
     count = hold.at

@@ -219,6 +219,139 @@ pub proof fn liftoff_after_a_hold_is_right(
   }
 }
 
+// ## The schedule
+
+// A schedule has every planned hold that the count has yet to reach, in order, and no other.
+pub proof fn schedule_has_the_holds_ahead(countdown: Countdown, now: Instant) {
+  spec count = countdown.read(now).count
+  spec listed = countdown.schedule(now).holds
+
+  claim listed.map(hold => Int(hold.at))
+    == countdown.holds.filter(hold => hold.at > count).map(hold => Int(hold.at))
+
+  claim every i in 0..listed.size {
+    (if i == 0 { now } else { listed[i - 1].ends }) < listed[i].begins < listed[i].ends
+  }
+
+  resumes = countdown.position(now).resumes else now
+  pauses_are_the_holds_ahead(count, resumes, countdown.holds, countdown.aim)
+  pauses_are_in_order(count, resumes, countdown.holds, countdown.aim)
+}
+
+// Once any hold that's under way has ended, the count is stopped during the listed holds, each at
+// its count, and runs at all other times. So no stop takes the crew by surprise.
+pub proof fn schedule_is_kept(countdown: Countdown, now: Instant, later: Instant) {
+  require now <= later
+
+  spec told = countdown.read(now)
+  spec then = countdown.read(later)
+  spec listed = countdown.schedule(now).holds
+  spec has_set_end = told.is_running or told.next_change is not none
+  spec is_under_way = not told.is_running and later < (told.next_change?.at else later)
+
+  claim if has_set_end {
+    then.is_running == not (is_under_way or listed.any(hold => hold.begins <= later < hold.ends))
+  }
+
+  claim every hold in listed {
+    if has_set_end and hold.begins <= later <= hold.ends { then.count == hold.at }
+  }
+
+  if countdown.resumes is some(start) {
+    place = walk(countdown.count, start, countdown.holds, countdown.aim, now)
+    walk_in_two(countdown.count, start, countdown.holds, countdown.aim, now, later)
+    walk_keeps_pauses(place.count, place.resumes, countdown.holds, countdown.aim, later)
+  }
+}
+
+// In a hold with no set end, the schedule is the one that `resume` would give now. This plays that
+// out with the real order, and the server never calls it.
+pub fn schedule_is_as_if_resumed(countdown: Countdown, now: Instant) -> Bool {
+  claim succeeds and result
+
+  told = countdown.read(now)
+  if told.is_running or told.next_change is not none { return true }
+  var resumed = copy countdown
+  resumed.resume(now, now)
+  resumed.schedule(now) == countdown.schedule(now)
+}
+
+// A ScheduledHold, with numbers of any size.
+spec data Pause { at: Int, begins: Int, ends: Int }
+
+spec fn pauses_of(listed: [ScheduledHold]) -> [Pause] {
+  listed.map(hold => Pause { at: hold.at, begins: hold.begins, ends: hold.ends })
+}
+
+// The holds that a count makes if it stands until `resumes`.
+spec fn pauses(count: Int, resumes: Int, holds: [Hold], aim: Int?) -> [Pause] {
+  claim every pause in result { resumes < pause.begins < pause.ends }
+
+  hold = holds.first() else return []
+  if hold.at <= count { return pauses(count, resumes, holds[1..], aim) }
+  begins = resumes + hold.at - count
+  ends = begins + settled_length(hold, begins, holds[1..], aim)
+  [Pause { at: hold.at, begins, ends }] + pauses(hold.at, ends, holds[1..], aim)
+}
+
+proof fn pauses_are_the_holds_ahead(count: Int, resumes: Int, holds: [Hold], aim: Int?) {
+  require in_order(holds)
+
+  claim pauses(count, resumes, holds, aim).map(pause => pause.at)
+    == holds.filter(hold => hold.at > count).map(hold => Int(hold.at))
+
+  if holds.first() is some(hold) {
+    pauses_are_the_holds_ahead(count, resumes, holds[1..], aim)
+    begins = resumes + hold.at - count
+    ends = begins + settled_length(hold, begins, holds[1..], aim)
+    pauses_are_the_holds_ahead(hold.at, ends, holds[1..], aim)
+    if hold.at > count {
+      all_are_ahead(hold.at, holds[1..])
+      all_are_ahead(count, holds)
+    }
+  }
+}
+
+proof fn all_are_ahead(count: Int, holds: [Hold]) {
+  require in_order(holds) and (holds.size == 0 or count < holds[0].at)
+
+  claim holds.filter(hold => hold.at > count) == holds
+
+  if holds.size > 0 { all_are_ahead(count, holds[1..]) }
+}
+
+proof fn pauses_are_in_order(count: Int, resumes: Int, holds: [Hold], aim: Int?) {
+  spec made = pauses(count, resumes, holds, aim)
+
+  claim every i in 1..made.size { made[i - 1].ends < made[i].begins }
+
+  if holds.first() is some(hold) {
+    pauses_are_in_order(count, resumes, holds[1..], aim)
+    begins = resumes + hold.at - count
+    ends = begins + settled_length(hold, begins, holds[1..], aim)
+    pauses_are_in_order(hold.at, ends, holds[1..], aim)
+  }
+}
+
+proof fn walk_keeps_pauses(count: Int, resumes: Int, holds: [Hold], aim: Int?, now: Int) {
+  spec place = walk(count, resumes, holds, aim, now)
+  spec made = pauses(count, resumes, holds, aim)
+
+  claim (place.resumes > now)
+    == (now < resumes or made.any(pause => pause.begins <= now < pause.ends))
+
+  claim every pause in made {
+    if pause.begins <= now <= pause.ends { place.count == pause.at }
+  }
+
+  if holds.first() is some(hold) {
+    walk_keeps_pauses(count, resumes, holds[1..], aim, now)
+    begins = resumes + hold.at - count
+    ends = begins + settled_length(hold, begins, holds[1..], aim)
+    walk_keeps_pauses(hold.at, ends, holds[1..], aim, now)
+  }
+}
+
 // ## The walk through the planned holds
 
 // A Position, for a count that isn't in a hold with no set end.

@@ -21,11 +21,14 @@ import ./units { Instant }
 // `handle` limits the size of a reply, and nothing else sends a datagram.
 claim never uses Udp except [Udp.listen, Udp.receive, Udp.close, talk.handle]
 
-// Every change goes through the timekeeper, and every sample is of an instant that it has settled.
+// Every change goes through the timekeeper, and every sample and schedule is of an instant that it
+// has settled.
 claim never uses saved_state.Database.change except [timekeeper.now, timekeeper.change]
 claim never uses Time.set_settled except [timekeeper.now, timekeeper.change]
 claim never uses protocol.format_sample except [talk.sample_at]
 claim never uses talk.sample_at except [talk.answer]
+claim never uses protocol.format_schedule except [talk.schedule_at]
+claim never uses talk.schedule_at except [talk.answer]
 
 // The clock is only set by the function that tests for a leap.
 claim never uses range_clock.RangeClock.new except [timekeeper.start]

@@ -69,6 +69,7 @@ fn respond(key: keys.Key, request: Request, size: Size) -> Text {
 fn answer(key: keys.Key, request: Request) -> Text {
   // Only a settled instant is told.
   claim before sample_at(instant) { last timekeeper.now returned now and instant <= now }
+  claim before schedule_at(instant) { last timekeeper.now returned instant }
 
   match (request.verb, request.arguments[..]) {
     (:sample, []) => {
@@ -144,6 +145,14 @@ fn sample_at(instant: Instant) -> Text {
 }
 
 fn schedule_at(instant: Instant) -> Text {
+  claim any saved_state.Database<State>.state(_) returned saved {
+    if saved.in_force(instant) is some(launch) {
+      succeeds and result == protocol.format_schedule(launch.countdown.schedule(instant))
+    } else {
+      fails
+    }
+  }
+
   launch = database.state().launch_at(instant) else fail Problem.not_started
   protocol.format_schedule(launch.countdown.schedule(instant))
 }
