@@ -242,9 +242,10 @@ fn holds_ahead(first: Stop, holds: [Hold], aim: Instant?) -> List<ScheduledHold>
 
   var ahead = List<ScheduledHold>(), count: Int = first.count, resumes: Int = first.resumes
   for index, hold in holds {
-    invariant count >= first.count and resumes >= 0
-    invariant count == first.count or count < 0
+    // Each hold adds at most the longest length, which keeps every time within Projected.
     invariant resumes <= first.resumes + count - first.count + index * units.max_length
+
+    // The holds that are listed and those that remain make up the whole schedule.
     invariant pauses_of(ahead) + pauses(count, resumes, holds[index..], aim)
       == pauses(first.count, first.resumes, holds, aim)
 

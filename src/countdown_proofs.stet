@@ -198,6 +198,7 @@ pub proof fn liftoff_after_a_hold_is_right(
     then.count < 0 and then.liftoff_after(length) == told.liftoff_after(held + length)
   }
 
+  // Time that passes in a hold doesn't move the count.
   count_is_still_in_a_hold(countdown, now, later)
   if countdown.resumes is some(start) {
     place = walk(countdown.count, start, countdown.holds, countdown.aim, now)
@@ -214,6 +215,7 @@ pub proof fn liftoff_after_a_hold_is_right(
       holding_ahead(then.count, countdown.holds, extent)
         == holding_ahead(told.count, countdown.holds, extent)
     } by {
+      // The count has passed none of them.
       no_hold_between(told.count, then.count, countdown.holds, extent)
     }
   }
