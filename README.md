@@ -1,6 +1,6 @@
 # Countdown time server
 
-A UDP time server for a launch countdown. Displays ask it for the count, whether it's running and what changes next. The director plans holds, calls surprise ones, aims at a liftoff time and returns the count to a milestone. Every sample says whether liftoff is in an open window, and how much longer the hold can last. The whole history is saved, so any past instant can be looked up.
+A UDP time server for a launch countdown. Displays ask it for the count, whether it's running and what changes next. The director plans holds, calls surprise ones, aims at a liftoff time and returns the count to a milestone. Every sample says whether liftoff is in an open window, and how much longer the hold can last. A schedule gives the times of every hold that's ahead. The whole history is saved, so any past instant can be looked up.
 
 ## Running it
 Build the server and the director's console, and start the server. It keeps its history in `--data`, which is `data` by default.
@@ -29,6 +29,7 @@ Set up a count and run it:
     console recycle top
     console resume 2040-01-08T14:50:00Z
     console sample
+    console schedule
 
 The console exits with 1 if the server says no, 2 for a bad command line, 3 if it couldn't get through, and 4 if an order may or may not have been carried out. Only orders need the key.
 
@@ -53,7 +54,7 @@ The first hold shrinks to 5 minutes, from 12:50. The second keeps its 15, from 1
 A hold's length is settled when the count reaches it. It takes the length within its limits that would put liftoff nearest the aim if every later hold lasted its usual length. So earlier holds give first, and later ones are kept in reserve. The holds follow the aim even if it's outside every window, and that liftoff is flagged.
 
 ## The protocol
-A request is one datagram of text, `VERB TAG ARGUMENTS`, **padded with spaces to at least 512 bytes**, and at most 8,192. The tag is any 1 to 32 visible ASCII characters. The reply is `ok TAG name=value …` or `error TAG REASON`. If none comes, ask again. In bash:
+A request is one datagram of text, `VERB TAG ARGUMENTS`, **padded with spaces to at least 512 bytes**, and at most 8,192. A long schedule needs more than 512, as below. The tag is any 1 to 32 visible ASCII characters. The reply is `ok TAG name=value …` or `error TAG REASON`. If none comes, ask again. In bash:
 
     exec 3<> /dev/udp/127.0.0.1/9123
     printf '%-512s' 'sample 1' >&3
@@ -65,6 +66,7 @@ Times are RFC 3339, to the millisecond. A length is `HH:MM:SS` or `HH:MM:SS.mmm`
 |-|-|
 | `sample TAG` | The fields below |
 | `at TAG TIME` | The sample for a past instant, without `clock` |
+| `schedule TAG` | The holds that are ahead, as under Schedules |
 | `status TAG` | `time`, `next_order` and `clock` |
 | `order TAG NUMBER ISSUED COMMAND SIGNATURE` | The `time` at which the order took effect |
 
@@ -85,6 +87,26 @@ Times are RFC 3339, to the millisecond. A length is `HH:MM:SS` or `HH:MM:SS.mmm`
 
 `next`, `liftoff` and the margins follow the lengths that flexible holds will really take, under the present aim. While the count runs, the margins and `slack` are for a hold called now. `window` and the margins are `none` if no window can be met, and after liftoff.
 
+### Schedules
+`schedule` needs no key, takes no argument and changes nothing. Before `start`, it gets `not_started`. At 12:05, `console schedule` prints this for the count that's flown to an aim above:
+
+    time=2040-01-08T12:05:00.000Z
+    holds=2
+    hold1=T-00:20:00.000/2040-01-08T12:40:00.000Z/2040-01-08T12:55:00.000Z
+    hold2=T-00:04:00.000/2040-01-08T13:11:00.000Z/2040-01-08T13:26:00.000Z
+    liftoff=2040-01-08T13:30:00.000Z
+
+| Field | Meaning |
+|-|-|
+| `time` | The instant described, as in a sample |
+| `holds` | The number of planned holds that are ahead, which may be 0 |
+| `hold1`, `hold2`, … | Each of them, soonest first, as `COUNT/BEGINS/ENDS`: the count at which it stops, the time when it stops, and the time when it runs again |
+| `liftoff` | The one that a sample for that instant has |
+
+A hold is ahead if the count has yet to reach it. So one that's under way isn't listed, and a sample's `next` gives its end. After a recycle, those after the milestone are ahead again. The times follow the lengths that the holds will really take, under the present aim. In a hold with no set end, they're as if the count resumed now.
+
+No reply is larger than its request, and a schedule is never cut to fit, so one that's too long gets `short`. **Pad the request to 8,192 bytes, which is enough for any plan,** as the console does, and have room for a reply of that size. To send less, allow 110 bytes and 75 for each hold. The usual 512 is always enough for five.
+
 ### Orders
 `NUMBER` and `ISSUED` are the `next_order` and `time` of a `status` from the last 5 seconds. `SIGNATURE` is the HMAC-SHA-256 of `NUMBER ISSUED COMMAND`, with one space between words, under `DIRECTOR_KEY`, in hex. It's always safe to send the same order again, so do that after `unavailable` or no reply.
 
@@ -101,7 +123,7 @@ Times are RFC 3339, to the millisecond. A length is `HH:MM:SS` or `HH:MM:SS.mmm`
 | `milestone NAME COUNT` | Names a count |
 | `recycle NAME` | Returns the count to that earlier milestone, holds there and drops the aim |
 
-On a disk that has just filled, samples, `hold`, `resume`, `recycle` and `aim` go on with any plan, by using the store's spare room of about 1 MB. Other orders may get `unavailable`, and then change nothing. Once that room is used up, every request that needs a save gets `unavailable`.
+On a disk that has just filled, samples, schedules, `hold`, `resume`, `recycle` and `aim` go on with any plan, by using the store's spare room of about 1 MB. Other orders may get `unavailable`, and then change nothing. Once that room is used up, every request that needs a save gets `unavailable`.
 
 The reasons for an error are listed in src/protocol.stet and src/refusal.stet, and NOTES.md has the finer rules. Replies aren't signed, and anyone who can reach the port may read the count, so keep it on the range's own network. Give each server its own key, or an order for one can be copied to another.
 
@@ -121,6 +143,12 @@ The proofs cover every plan, order and instant. They take the word of the store 
 - Ending a hold within `slack` has liftoff no later than the aim. Ending it later, or at any time if `slack` is `none`, has liftoff after the aim.
 - `resume aim` puts liftoff exactly on the aim, unless it's refused.
 - `aim` changes neither the count nor `next`. A recycle drops the aim, and every order but those two keeps it.
+
+**The schedule**
+- It has every planned hold that the count has yet to reach, soonest first, and no other. Its `liftoff` is the sample's.
+- Unless an order comes first, or the count is in a hold with no set end, the count stands at each listed hold's COUNT from BEGINS until ENDS. It runs at all other times, once any hold that's under way has ended.
+- In a hold with no set end, it's the schedule that `resume` would give now.
+- It comes from the same lookup as a sample, for the instant that the clock has just given and that the server has reserved on disk. Writing it out as text is only tested.
 
 **The windows**
 - A projected liftoff is flagged exactly when it's outside every window, and the sample's text carries that flag.
@@ -151,7 +179,8 @@ The proofs cover every plan, order and instant. They take the word of the store 
 ### Only tested
 - That requests are handled one at a time, and that what's saved survives. The past and a confirmed order both depend on these, so they're tested with displays racing the director, crashes, power cuts, a failing disk and a clock that's set back.
 - Reading requests, and writing replies, apart from the flag in a sample's text. Generated orders and samples are written and read back.
-- The few lines that join the proved parts: passing an order's change on to the store, and putting a sample's text or an order's outcome in the reply.
+- That a schedule's text has every hold, that the longest fits in the largest request, and that one that doesn't fit gets `short`.
+- The few lines that join the proved parts: passing an order's change on to the store, and putting a sample's or a schedule's text, or an order's outcome, in the reply.
 - That a request gets a reply at all, and for the instant that it asked about.
 - That a wrong signature fails the check, and that a stranger gets the same replies under two keys.
 - That samples and a hold get through on a slow disk. That they, `resume`, `recycle` and `aim` get through on one that has just filled up, with plans of every size.

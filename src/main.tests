@@ -562,6 +562,7 @@ test "with a large plan and a full disk, the director can hold, resume and recyc
     expect field(held, "count") == notation.format_count(held_at - resumed_at - 3_600_000)
     expect field(held, "liftoff") == instant(time_of(held) + 9_600_000 - (held_at - resumed_at))
     expect field(held, "window") == field(before, "window")
+    expect field(schedule(padded_to: protocol.max_request_size), "holds") == "100"
     expect_unchanged(before)
 
     _ = direct("resume")
