@@ -129,48 +129,52 @@ The reasons for an error are listed in src/protocol.stet and src/refusal.stet, a
 
 ## How sure it is
 ### Proved
-The proofs cover every plan, order and instant. They take the word of the store and the other libraries, and say nothing of a request that panics, which gets no reply.
+The proofs cover every plan, order and instant. They take the word of the libraries, including the store that saves the history, and say nothing of a request that panics, which gets no reply. All times are by the server's own clock, and nothing proves that it's right. Each promise about what the count will do supposes that the director gives no other order first.
 
 **The count**
-- It stays exactly still during a hold. Between orders, it otherwise moves one millisecond each millisecond.
+- It stays exactly still during a hold, and otherwise moves one millisecond each millisecond.
 - A running count stops at each planned hold, and nowhere else. A fixed hold lasts just its length, and so does a flexible one if there's no aim. With an aim, a flexible hold stays within its limits.
-- Unless an order comes first, it stops and starts just when `next` says, and reaches zero at the projected liftoff. In a hold with no set end, that liftoff is the one that `resume` would give now.
-- No change that the server saves makes it jump, except back into a hold.
+- It stops and starts just when `next` says, and reaches zero at the projected liftoff. In a hold with no set end, that liftoff is the one that `resume` would give now.
+- No order makes it jump, except back into a hold.
 
 **The aim**
-- No lengths that the holds ahead could take within their limits would put liftoff nearer to the aim. So it's exactly on the aim if any would put it there.
-- Each flexible hold takes the length that would put liftoff nearest the aim if every later hold lasted its LENGTH.
-- Ending a hold within `slack` has liftoff no later than the aim. Ending it later, or at any time if `slack` is `none`, has liftoff after the aim.
+- Liftoff is as near to the aim as the limits of the holds ahead allow. So it's exactly on the aim if they allow that.
+- Each flexible hold takes the length, within its limits, that would put liftoff nearest the aim if every later hold lasted its LENGTH.
+- Ending a hold within `slack` puts liftoff no later than the aim. Ending it later, or at any time if `slack` is `none`, puts liftoff after the aim.
 - `resume aim` puts liftoff exactly on the aim, unless it's refused.
 - `aim` changes neither the count nor `next`. A recycle drops the aim, and every order but those two keeps it.
 
 **The schedule**
-- It has every planned hold that the count has yet to reach, soonest first, and no other. Its `liftoff` is the sample's.
-- Unless an order comes first, or the count is in a hold with no set end, the count stands at each listed hold's COUNT from BEGINS until ENDS. It runs at all other times, once any hold that's under way has ended.
-- In a hold with no set end, it's the schedule that `resume` would give now.
-- It comes from the same lookup as a sample, for the instant that the clock has just given and that the server has reserved on disk. Writing it out as text is only tested.
+- It has every planned hold that the count has yet to reach, soonest first, and no other.
+- The count stands at each listed hold's COUNT from BEGINS until ENDS. It runs at all other times, once any hold that's under way has ended.
+- In a hold with no set end, those times aren't a promise. They're the ones that `resume` would give now.
+- It's for the present instant, and has the same `liftoff` as a sample for that instant.
 
 **The windows**
-- A projected liftoff is flagged exactly when it's outside every window, and the sample's text carries that flag.
-- `window` is the one that the table of fields names. `hold_min` and `hold_max` are the shortest and longest holds that meet it, and `hold_last` is the longest that meets any.
-- `can_meet` is `yes` exactly when some length of hold meets a window, or after liftoff, when liftoff was in one.
-- Ending a hold between `hold_min` and `hold_max` puts liftoff in `window`, and ending it after `hold_last` gets it flagged. That's so of the current hold, and of one that's called at any time before `next`. It holds with or without an aim, and like the promise of `slack`, supposes that no other order comes between.
+- A sample has `in_window=no` exactly when its liftoff is outside every window. **A schedule has no such flag,** so ask for a sample to know whether its `liftoff` is in a window.
+- `window` is the one that liftoff is in, or else the next, or else the last. `hold_min` and `hold_max` are the shortest and longest holds that meet it, and `hold_last` is the longest that meets any.
+- `can_meet` is `yes` exactly when some length of the current hold, or of one called now, meets a window. After liftoff, it says whether liftoff was in one.
+- Ending a hold between `hold_min` and `hold_max` puts liftoff in `window`, and ending it after `hold_last` gets it flagged, with or without an aim.
+- Those margins, and `slack`, are measured from the sample's `time`. If the count was running, they're good for a hold that's called at any time before `next`, and are measured from the start of that hold.
 
 **Orders,** once they've been read, and if the disk works
-- One that's in turn and in time is carried out, unless a reason to refuse it applies, and then it gets that reason. src/state_spec.stet says when each does.
-- The launch that it saves is the one that the table of commands describes, and nothing else changes. So `windows` and `milestone` leave the count alone, and `plan` and `cancel` keep every hold but the one that they name.
+- One that has the next number, and was issued in the last 5 seconds, is carried out unless there's a reason to refuse it. Then it gets that reason. src/state_spec.stet says when each applies.
+- It does what the table of commands says, and nothing else. So `windows` and `milestone` leave the count alone, and `plan` and `cancel` keep every hold but the one that they name.
 - `hold`, `resume`, `recycle` and `aim` add only the count and the aim to the history, and no copy of the plan.
-- A refused order leaves the launch and the milestones as they were. A repeated one gets its first answer, and like one that's late or out of turn, changes nothing.
+- A refused order leaves the count, the aim, the planned holds, the windows and the milestones as they were. A repeated one gets its first answer, and like one that's late or out of turn, changes nothing.
 - An order is only carried out if the signature of all its words has passed the library's check, and only confirmed once the store has saved it. The server has no other use for the key, so it can't give away a signature.
 
 **The past**
-- Looking up an instant finds the latest launch that was saved at or before it, with the count and the aim as the latest `hold`, `resume`, `recycle` or `aim` since then left them. No change edits a row of the history or an order's outcome.
-- Every sample comes from that lookup, and is only given for an instant that the clock has reached and that the server has reserved on disk.
-- Such an instant keeps its sample through any number of later orders and restarts, whatever the machine's clock reads. This is proved of the real clock and state, taking one event at a time, with a restart that finds all that was saved (src/timekeeper_proofs.stet). That the server runs that way is only tested.
-- The server's time never goes back. Between restarts, it keeps the pace of the machine's steady clock, except that each order takes a millisecond of its own.
+
+As it runs, the server saves a *reservation*, which is the earliest time that its clock may start from after a restart.
+- A sample or a schedule follows the orders that had taken effect by its instant, and no others. Nothing edits the history that's been saved, or an order's outcome.
+- Neither is given for an instant until the server's clock has reached it, and a saved reservation covers it.
+- Such an instant keeps its sample through any number of later orders and restarts, whatever the machine's clock reads. That supposes that requests are handled one at a time, and that a restart finds all that was saved, which are both only tested. It won't find it all if the history is cut short after a crash, or an older copy is restored.
+- The server's time never goes back. Between restarts, it keeps pace with the machine's steady clock, which setting the date doesn't move, except that each order takes a millisecond of its own.
 
 **Startup**
-- The clock is never set more than 30 minutes past the latest instant that the folder has reserved, unless that's within 5 minutes of the confirmed time, or nothing has been reserved. No other start is refused for its time, and the check saves no change.
+- The server never starts with its clock more than 30 minutes past the folder's last reservation, unless that time is within 5 minutes of the confirmed one, or the folder has no reservation.
+- No other start is refused for its time, and the check itself saves nothing.
 
 ### Checked as it runs
 - A request gets at most one reply, and one that's larger than the request isn't sent.
