@@ -26,3 +26,31 @@ On the built programs, unless it says simulated.
 - README.md's bash example can't be stretched to 8,192 bytes. Here, `printf '%-8192s'` sent two datagrams of 4,096, so a schedule of 100 holds got `short`. The console is fine.
 - A `DIRECTOR_KEY` that begins with `base64:` isn't used as it's written, so a client that signs with that text gets `forbidden`. The console works with it.
 - A start that's refused for its time does write to an earlier release's folder. The release from before flexible holds still opened it, with the same count.
+
+## 2027-01-09, a second review, at a3fade3
+**No bug found.** The three questions above are still open.
+
+### For the owner to decide
+1. **The spare room lasts about a minute if whatever filled the disk is still writing.** With the count running and one display polling, the disk was filled, and another writer went on taking any space that came free.
+
+   | The other writer's pace | Time until requests got `unavailable` |
+   |-|-|
+   | Stopped | 4.5 to 7 hours |
+   | 1 KB a second | 11 minutes |
+   | 10 KB a second | 84 seconds |
+   | 100 KB a second or more | 72 seconds |
+
+   Then `console hold` exited with 3, and the count ran on. About half of the spare room (state.room) was still unused. Nothing was lost, and it recovered as soon as space was freed. README.md says that a `hold` goes on "on a disk that has just filled", until the room is used up, so this isn't counted as a bug. But it doesn't say that another program can use it up, and a runaway log would. Should the data have a disk of its own?
+2. **A clock that's slow at a restart isn't caught, if it's slow by less than the length of the stop.** A count was holding at T-00:30:00, with 5 minutes of hold left in its window. The server was down for 12 minutes, and came back with the machine's clock 10 minutes slow. A sample had `in_window=yes`, `can_meet=yes`, `hold_max` of 3 minutes and `clock=ok`, though by the true time the window had been lost 7 minutes before. README.md says that nothing proves the clock right, but only warns of a fast one. Should it warn of this too?
+3. **The console gives an order with no warning while `clock=off`.** In that same run, once the machine's clock was corrected, `console resume` printed just its `time` and exited with 0. The count was then running by a clock that was 10 minutes slow, so the restart that NOTES.md advises took it from T-00:30:00 to T-00:20:00 at once. Should the console pass on the `clock=off` in the `status` that it reads?
+4. **A `hold` can lose to a routine order, and the console doesn't try again.** While a script gave `plan` orders without a pause, 4 of 100 `console hold` calls got `out_of_turn` and exited with 1. The director is told, but has to give the hold again. Should the console do that itself, for `hold` alone?
+
+### What was tried
+The first review only simulated clocks and disks, and had no network faults. This one used the built programs, and changed the results of their system calls. So the full disk was a quota put on the server's writes, and not a real volume. Power cuts weren't tried.
+- **A bad network:** 1,000 orders from two consoles at a time, with datagrams lost, copied and delayed by up to 8 s, while the server was killed and its disk failed. Every exit code was true: each 0 was carried out once, and no 1 or 3 ever was. All 21,894 samples kept their answers.
+- **A failing disk or socket:** failed writes, syncs, reads and sends, for up to a minute. Samples came back as soon as the fault ended, and none was contradicted. Nothing was lost in 52 starts that were killed or failed at a write or a sync.
+- **A slow disk:** saves of 1.5 and 1.95 s, steady or alternating with fast ones, under up to 500 samples a second. All 96 holds were carried out, though for one the console exited with 4.
+- **The clock:** reset while running, by 200 ms up to centuries; a restart in 1970; and gaps of 29:49 and 30:11.
+- **A long run:** seven days on a fast clock, with 100 flexible holds, an aim and 566,000 samples. Those that were checked kept to the first schedule. Memory stayed under 10 MB, and the folder under 5 MB.
+- **Size:** 120,000 orders took under 2 ms each, and didn't push the time ahead. A million requests didn't add to memory. With memory full, `windows` got `unavailable`, and `hold` still worked.
+- **Mistakes and strangers:** a second server on the same port, `DATA_THERE`, a data folder with other files in it, and datagrams from port 0 or from the server's own port.
