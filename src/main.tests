@@ -927,6 +927,25 @@ test "a schedule follows the aim" {
   })
 }
 
+test "a schedule flags a liftoff that misses every window" {
+  sim.set_max_delay(0ms)
+  with_server(() => {
+    wait_until(today_ms("11:55"))
+    _ = direct("start T-01:00:00")
+    _ = direct("windows {today("12:00")}/{today("12:30")}")
+    _ = direct("resume {today("12:00")}")
+    wait_until(today_ms("12:05"))
+    expect schedule() == "ok 1 time={today("12:05")} holds=0 liftoff={today("13:00")} in_window=no"
+
+    _ = direct("windows {today("12:30")}/{today("13:00")}")
+    expect field(schedule(), "in_window") == "yes"
+    _ = direct("windows {today("12:30")}/{today("12:59:59.999")}")
+    expect field(schedule(), "in_window") == "no"
+    _ = direct("windows")
+    expect field(schedule(), "in_window") == "no"
+  })
+}
+
 test "in a hold with no set end, a schedule is as if the count resumed now" {
   with_flexible_count("13:30", () => {
     direct_at("12:10", "hold")
