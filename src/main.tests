@@ -412,29 +412,32 @@ type Action =
 
 type Actions = List<Action> where it.size <= 10
 
+fn act(action: Action) {
+  match action {
+    :hold | :resume => _ = send("director", prepare(action.name))
+    :recycle => _ = send("director", prepare("recycle top"))
+    :plan => _ = send("director", prepare("plan T-00:09:58 00:00:02"))
+    :plan_flexible => _ = send("director", prepare("plan T-00:09:59 00:00:02 00:00:01 00:00:04"))
+    :aim => _ = direct("aim {instant(time_of(sample()) + 603_000)}")
+    :drop_aim => _ = direct("aim none")
+    :resume_for_aim => _ = send("director", prepare("resume aim"))
+    :windows => _ = direct("windows {instant(0)}/{instant(checkpoint().at + 603_000)}")
+    :pause => wait(3s)
+    :crash | :crash_and_lose_an_hour => {
+      power_loss()
+      if action is :crash_and_lose_an_hour { move_clock(-1h) }
+      start([])
+    }
+  }
+}
+
 test "whatever happens later, the past stays as it was told" (actions: Actions) {
   with_server(() => {
     start_running()
     var told = List<Text>()
     for action in actions {
       told.push(sample())
-      match action {
-        :hold | :resume => _ = send("director", prepare(action.name))
-        :recycle => _ = send("director", prepare("recycle top"))
-        :plan => _ = send("director", prepare("plan T-00:09:58 00:00:02"))
-        :plan_flexible =>
-          _ = send("director", prepare("plan T-00:09:59 00:00:02 00:00:01 00:00:04"))
-        :aim => _ = direct("aim {instant(time_of(sample()) + 603_000)}")
-        :drop_aim => _ = direct("aim none")
-        :resume_for_aim => _ = send("director", prepare("resume aim"))
-        :windows => _ = direct("windows {instant(0)}/{instant(checkpoint().at + 603_000)}")
-        :pause => wait(3s)
-        :crash | :crash_and_lose_an_hour => {
-          power_loss()
-          if action is :crash_and_lose_an_hour { move_clock(-1h) }
-          start([])
-        }
-      }
+      act(action)
     }
 
     for each_sample in told { expect_unchanged(each_sample) }
@@ -1050,6 +1053,46 @@ test "no schedule is shown while the disk fails" {
     wait(2s)
     set_disk_fault(:error)
     expect schedule() == "error 1 unavailable"
+  })
+}
+
+// ## Warnings, in every kind of reply
+
+fn reply_to(verb: protocol.Verb) -> Text {
+  match verb {
+    :sample | :schedule | :status => send("crew", "{verb.name} x")
+    :at => send("crew", "at x {field(sample(), "time")}")
+    :order => send("director", prepare("milestone top T-00:10:00"))
+  }
+}
+
+fn liftoff_of(reply: Str) -> Int {
+  notation.parse_instant(field(reply, "liftoff")) else panic("{reply} has a bad liftoff")
+}
+
+// How long after the projected liftoff a window opens or closes.
+type OffsetMs = Int where -500 <= it <= 500
+
+test "every reply that gives a liftoff says whether it's in a window" (
+  actions: Actions,
+  edges: (OffsetMs, OffsetMs),
+  is_late: Bool,
+) {
+  with_server(() => {
+    start_running()
+    for action in actions { act(action) }
+    if is_late { wait(11m, jumps: 1) }
+    projected = liftoff_of(sample())
+    (opens, closes) = (projected + min(edges.0, edges.1), projected + max(edges.0, edges.1))
+    _ = direct("windows {instant(0)}/{instant(1)} {instant(opens)}/{instant(closes)}")
+
+    for verb in protocol.Verb.all {
+      reply = reply_to(verb)
+      expect reply.starts_with("ok")
+      if not reply.contains("liftoff") { continue }
+      flag = if opens <= liftoff_of(reply) <= closes { "yes" } else { "no" }
+      expect reply.contains(" liftoff={field(reply, "liftoff")} in_window={flag}")
+    }
   })
 }
 

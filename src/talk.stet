@@ -5,12 +5,14 @@ import net
 import tasks
 import server/saved_state
 import ./director
+import ./launch { Launch }
 import ./notation { format_instant }
 import ./protocol { Problem, Request }
 import ./refusal { Refusal }
 import ./state { database, Outcome, State }
 import ./timekeeper
 import ./units { Instant }
+import ./windows
 
 data Datagram { sender: net.Peer, bytes: List<u8> }
 
@@ -134,7 +136,9 @@ fn obey(signed: director.Signed) -> Outcome {
 fn sample_at(instant: Instant) -> Text {
   claim any saved_state.Database<State>.state(_) returned saved {
     if saved.in_force(instant) is some(launch) {
-      succeeds and result == protocol.format_sample(launch.sample(instant))
+      succeeds
+        and result == protocol.format_sample(launch.sample(instant))
+        and has_window_flag(result, launch, instant)
     } else {
       fails
     }
@@ -147,7 +151,9 @@ fn sample_at(instant: Instant) -> Text {
 fn schedule_at(instant: Instant) -> Text {
   claim any saved_state.Database<State>.state(_) returned saved {
     if saved.in_force(instant) is some(launch) {
-      succeeds and result == protocol.format_schedule(launch.countdown.schedule(instant))
+      succeeds
+        and result == protocol.format_schedule(launch.countdown.schedule(instant))
+        and has_window_flag(result, launch, instant)
     } else {
       fails
     }
@@ -155,6 +161,12 @@ fn schedule_at(instant: Instant) -> Text {
 
   launch = database.state().launch_at(instant) else fail Problem.not_started
   protocol.format_schedule(launch.countdown.schedule(instant))
+}
+
+// Whether the text says truly if the liftoff that's projected at that instant is in a window.
+spec fn has_window_flag(text: Str, launch: Launch, instant: Instant) -> Bool {
+  is_in_window = windows.is_open(launch.windows, launch.countdown.read(instant).liftoff)
+  text.contains(if is_in_window { "in_window=yes" } else { "in_window=no" })
 }
 
 fn clock_field() -> Str { protocol.format_clock(timekeeper.is_off()) }
