@@ -6,7 +6,7 @@ None.
 ## Rules that must always hold
 1. The count stays exactly still during a hold.
 2. A past instant always maps to the count that was in force then, even after a restart.
-3. A projected liftoff outside an open window is always flagged.
+3. A projected liftoff outside an open window is always flagged, in every reply that gives one.
 4. If I end a hold within the time that I was given, liftoff is in the window, with or without an aim.
 5. The count only stops or starts when the displays were told it would, or when the director says so. It never jumps, except back to a milestone.
 6. Only the director can change the countdown. An order is carried out at most once, and a confirmed one is never lost.

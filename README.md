@@ -1,6 +1,6 @@
 # Countdown time server
 
-A UDP time server for a launch countdown. Displays ask it for the count, whether it's running and what changes next. The director plans holds, calls surprise ones, aims at a liftoff time and returns the count to a milestone. Every sample says whether liftoff is in an open window, and how much longer the hold can last. A schedule gives the times of every hold that's ahead. The whole history is saved, so any past instant can be looked up.
+A UDP time server for a launch countdown. Displays ask it for the count, whether it's running and what changes next. The director plans holds, calls surprise ones, aims at a liftoff time and returns the count to a milestone. Every sample says whether liftoff is in an open window, and how much longer the hold can last. A schedule gives the times of every hold that's ahead. A liftoff that misses every window is flagged in every reply that gives it. The whole history is saved, so any past instant can be looked up.
 
 ## Running it
 Build the server and the director's console, and start the server. It keeps its history in `--data`, which is `data` by default.
@@ -95,17 +95,18 @@ Times are RFC 3339, to the millisecond. A length is `HH:MM:SS` or `HH:MM:SS.mmm`
     hold1=T-00:20:00.000/2040-01-08T12:40:00.000Z/2040-01-08T12:55:00.000Z
     hold2=T-00:04:00.000/2040-01-08T13:11:00.000Z/2040-01-08T13:26:00.000Z
     liftoff=2040-01-08T13:30:00.000Z
+    in_window=yes
 
 | Field | Meaning |
 |-|-|
 | `time` | The instant described, as in a sample |
 | `holds` | The number of planned holds that are ahead, which may be 0 |
 | `hold1`, `hold2`, … | Each of them, soonest first, as `COUNT/BEGINS/ENDS`: the count at which it stops, the time when it stops, and the time when it runs again |
-| `liftoff` | The one that a sample for that instant has |
+| `liftoff`, `in_window` | The ones that a sample for that instant has |
 
 A hold is ahead if the count has yet to reach it. So one that's under way isn't listed, and a sample's `next` gives its end. After a recycle, those after the milestone are ahead again. The times follow the lengths that the holds will really take, under the present aim. In a hold with no set end, they're as if the count resumed now.
 
-No reply is larger than its request, and a schedule is never cut to fit, so one that's too long gets `short`. **Pad the request to 8,192 bytes, which is enough for any plan,** as the console does, and have room for a reply of that size. To send less, allow 110 bytes and 75 for each hold. The usual 512 is always enough for five.
+No reply is larger than its request, and a schedule is never cut to fit, so one that's too long gets `short`. **Pad the request to 8,192 bytes, which is enough for any plan,** as the console does, and have room for a reply of that size. To send less, allow 125 bytes and 75 for each hold. The usual 512 is always enough for five.
 
 ### Orders
 `NUMBER` and `ISSUED` are the `next_order` and `time` of a `status` from the last 5 seconds. `SIGNATURE` is the HMAC-SHA-256 of `NUMBER ISSUED COMMAND`, with one space between words, under `DIRECTOR_KEY`, in hex. It's always safe to send the same order again, so do that after `unavailable` or no reply.
@@ -148,10 +149,10 @@ The proofs cover every plan, order and instant. They take the word of the librar
 - It has every planned hold that the count has yet to reach, soonest first, and no other.
 - The count stands at each listed hold's COUNT from BEGINS until ENDS. It runs at all other times, once any hold that's under way has ended.
 - In a hold with no set end, those times aren't a promise. They're the ones that `resume` would give now.
-- It's for the present instant, and has the same `liftoff` as a sample for that instant.
+- It's for the present instant, and has the same `liftoff` and `in_window` as a sample for that instant.
 
 **The windows**
-- A sample has `in_window=no` exactly when its liftoff is outside every window. **A schedule has no such flag,** so ask for a sample to know whether its `liftoff` is in a window.
+- A sample, past or present, or a schedule has `in_window=no` if its liftoff is outside every window, and otherwise `in_window=yes`.
 - `window` is the one that liftoff is in, or else the next, or else the last. `hold_min` and `hold_max` are the shortest and longest holds that meet it, and `hold_last` is the longest that meets any.
 - `can_meet` is `yes` exactly when some length of the current hold, or of one called now, meets a window. After liftoff, it says whether liftoff was in one.
 - Ending a hold between `hold_min` and `hold_max` puts liftoff in `window`, and ending it after `hold_last` gets it flagged, with or without an aim.
@@ -182,7 +183,7 @@ As it runs, the server saves a *reservation*, which is the earliest time that it
 
 ### Only tested
 - That requests are handled one at a time, and that what's saved survives. The past and a confirmed order both depend on these, so they're tested with displays racing the director, crashes, power cuts, a failing disk and a clock that's set back.
-- Reading requests, and writing replies, apart from the flag in a sample's text. Generated orders and samples are written and read back.
+- Reading requests, and writing replies, apart from `in_window` in a sample's or a schedule's text. Generated orders and samples are written and read back.
 - That a schedule's text has every hold, that the longest fits in the largest request, and that one that doesn't fit gets `short`.
 - The few lines that join the proved parts: passing an order's change on to the store, and putting a sample's or a schedule's text, or an order's outcome, in the reply.
 - That a request gets a reply at all, and for the instant that it asked about.

@@ -891,12 +891,13 @@ fn schedule(padded_to: Size = protocol.min_request_size) -> Text {
 fn listed(count: Str, from: Str, until: Str) -> Text { "{count}.000/{today(from)}/{today(until)}" }
 
 // Waits for that time, and checks every byte of the schedule.
-fn expect_schedule(time: Str, holds: [Text], liftoff: Str) {
+fn expect_schedule(time: Str, holds: [Text], liftoff: Str, in_window: Str = "yes") {
   var expected = "ok 1 time={today(time)} holds={holds.size}"
   for index, hold in holds { expected.add(" hold{index + 1}={hold}") }
   wait_until(today_ms(time))
-  expect schedule() == "{expected} liftoff={today(liftoff)}"
-  expect field(sample_for(time), "liftoff") == today(liftoff)
+  flagged = "liftoff={today(liftoff)} in_window={in_window}"
+  expect schedule() == "{expected} {flagged}"
+  expect sample_for(time).contains(flagged)
 }
 
 // For a count that has both of its flexible holds ahead.
@@ -916,17 +917,20 @@ test "a schedule gives each hold's count and times, and saves no order" {
       "hold1=T-00:20:00.000/2040-01-08T12:40:00.000Z/2040-01-08T12:50:00.000Z",
       "hold2=T-00:04:00.000/2040-01-08T13:06:00.000Z/2040-01-08T13:21:00.000Z",
       "liftoff=2040-01-08T13:25:00.000Z",
+      "in_window=yes",
     ]
 
     expect saved_orders() == saved
   })
 }
 
-test "a schedule follows the aim" {
+test "a schedule follows the aim, and is flagged if that takes liftoff out of the window" {
   with_flexible_count("13:30", () => {
     expect_schedule("12:05", both_holds(("12:40", "12:55"), ("13:11", "13:26")), "13:30")
     direct_at("12:06", "aim {today("14:00")}")
-    expect_schedule("12:07", both_holds(("12:40", "13:00"), ("13:16", "13:46")), "13:50")
+    expect_schedule("12:07", both_holds(("12:40", "13:00"), ("13:16", "13:46")), "13:50", "no")
+    direct_at("12:08", "aim {today("13:45")}")
+    expect_schedule("12:09", both_holds(("12:40", "13:00"), ("13:16", "13:41")), "13:45", "no")
   })
 }
 
@@ -974,10 +978,10 @@ test "a schedule follows a changed plan, and is the same after a restart" {
     direct_at("12:05", "plan T-00:30:00 00:03:00")
     _ = direct("cancel T-00:04:00")
     holds = [listed("T-00:30:00", "12:30", "12:33"), listed("T-00:20:00", "12:43", "12:53")]
-    expect_schedule("12:06", holds, "13:13")
+    expect_schedule("12:06", holds, "13:13", "no")
     power_loss()
     start([])
-    expect_schedule("12:07", holds, "13:13")
+    expect_schedule("12:07", holds, "13:13", "no")
   })
 }
 
@@ -989,7 +993,7 @@ test "after a recycle, the holds after the milestone are ahead again" {
       expect_schedule("13:02", [listed("T-00:04:00", "13:18", "13:33")], "13:37")
     } else {
       direct_at("13:00", "recycle top")
-      expect_schedule("13:02", both_holds(("13:42", "13:52"), ("14:08", "14:23")), "14:27")
+      expect_schedule("13:02", both_holds(("13:42", "13:52"), ("14:08", "14:23")), "14:27", "no")
     }
   })
 }
@@ -1004,7 +1008,8 @@ test "there's no schedule before the count is started, and it takes no argument"
     _ = direct("start T-01:00:00")
     shown = schedule()
     now = time_of(shown)
-    expect shown == "ok 1 time={instant(now)} holds=0 liftoff={instant(now + 3_600_000)}"
+    liftoff = instant(now + 3_600_000)
+    expect shown == "ok 1 time={instant(now)} holds=0 liftoff={liftoff} in_window=no"
     expect send("crew", "schedule 1 all") == "error 1 malformed"
     expect schedule(padded_to: 511) == "error 1 short"
   })
@@ -1147,6 +1152,7 @@ test "the console prints a schedule's fields, one to a line, with no key" {
         "hold1={listed("T-00:20:00", "12:40", "12:50")}",
         "hold2={listed("T-00:04:00", "13:06", "13:21")}",
         "liftoff={today("13:25")}",
+        "in_window=yes",
       ]
 
     refused = run_console("schedule all", key: "")
@@ -1166,7 +1172,8 @@ test "the console shows every hold of the largest plan" {
       "hold{i + 1}={notation.format_count(count)}/{instant(begins)}/{instant(begins + 60_000)}"
     })
 
-    expect lines[1..] == ["holds=100"] + holds + ["liftoff={instant(resumed_at + 9_600_000)}"]
+    liftoff = instant(resumed_at + 9_600_000)
+    expect lines[1..] == ["holds=100"] + holds + ["liftoff={liftoff}", "in_window=no"]
   })
 }
 

@@ -152,7 +152,7 @@ fn schedule_at(instant: Instant) -> Text {
   claim any saved_state.Database<State>.state(_) returned saved {
     if saved.in_force(instant) is some(launch) {
       succeeds
-        and result == protocol.format_schedule(launch.countdown.schedule(instant))
+        and result == protocol.format_schedule(launch.schedule(instant))
         and has_window_flag(result, launch, instant)
     } else {
       fails
@@ -160,7 +160,7 @@ fn schedule_at(instant: Instant) -> Text {
   }
 
   launch = database.state().launch_at(instant) else fail Problem.not_started
-  protocol.format_schedule(launch.countdown.schedule(instant))
+  protocol.format_schedule(launch.schedule(instant))
 }
 
 // Whether the text says truly if the liftoff that's projected at that instant is in a window.

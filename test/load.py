@@ -45,12 +45,17 @@ def expect_whole_schedule(client):
     """All 100 holds have to be ahead. Returns the schedule's fields."""
     schedule = client.ask("schedule", size=8192)
     names = [f"hold{number}" for number in range(1, 101)]
-    assert list(schedule) == ["time", "holds", *names, "liftoff"] and schedule["holds"] == "100"
+    assert list(schedule) == ["time", "holds", *names, "liftoff", "in_window"]
+    assert schedule["holds"] == "100"
     counts, begins, ends = zip(*(schedule[name].split("/") for name in names))
     assert list(counts) == [f"T-{hour:02}:00:00.000" for hour in range(100, 0, -1)]
     times = [schedule["time"], *(each for hold in zip(begins, ends) for each in hold)]
     assert times == sorted(set(times)) and times[-1] < schedule["liftoff"]
     return schedule
+
+
+def flagged_liftoff(reply):
+    return reply["liftoff"], reply["in_window"]
 
 
 def give_largest_plan(director):
@@ -67,7 +72,7 @@ def give_largest_plan(director):
     director.must_order("resume 8999-12-31T23:59:59.999Z")
     sample = director.ask("sample")
     assert sample["liftoff"].startswith("9115-") and sample["in_window"] == "no", sample
-    assert expect_whole_schedule(director)["liftoff"] == sample["liftoff"]
+    assert flagged_liftoff(expect_whole_schedule(director)) == flagged_liftoff(sample)
     assert director.ask("schedule") == "short"
 
 
@@ -80,7 +85,7 @@ def make_plan_flexible(director):
     director.must_order("resume aim")
     sample = director.ask("sample")
     assert sample["liftoff"] == sample["aim"] == aim and sample["in_window"] == "yes", sample
-    assert expect_whole_schedule(director)["liftoff"] == aim
+    assert flagged_liftoff(expect_whole_schedule(director)) == (aim, "yes")
 
 
 def watch(until):
@@ -94,7 +99,7 @@ def watch_schedule(until):
     crew, shown = Client(), []
     while not until.done() and len(shown) < 5000:
         schedule = expect_whole_schedule(crew)
-        shown.append((schedule["time"], schedule["liftoff"]))
+        shown.append((schedule["time"], flagged_liftoff(schedule)))
     return shown
 
 
@@ -128,7 +133,7 @@ try:
 
     assert shown.result()
     for instant, liftoff in shown.result():
-        assert director.ask("at", instant)["liftoff"] == liftoff
+        assert flagged_liftoff(director.ask("at", instant)) == liftoff
 
     # On a real clock, many of these samples share a millisecond with the start of an order.
     assert told
