@@ -953,6 +953,14 @@ test "a schedule flags a liftoff that misses every window" {
   })
 }
 
+test "a schedule says so when the machine's clock is reset" {
+  with_server(() => {
+    _ = direct("start T-00:30:00")
+    move_clock(10m)
+    expect schedule().ends_with(" in_window=no clock=off")
+  })
+}
+
 test "in a hold with no set end, a schedule is as if the count resumed now" {
   with_flexible_count("13:30", () => {
     direct_at("12:10", "hold")
