@@ -1109,6 +1109,26 @@ test "every reply that gives a liftoff says whether it's in a window" (
   })
 }
 
+// How far the machine's clock is moved: by about the 250 ms that's allowed, or by much more.
+type Skew = milliseconds(OffsetMs) | minutes(Minutes)
+
+test "every reply about the present says whether the clock is off" (skew: Skew) {
+  with_server(() => {
+    start_running()
+    skew_ms = match skew {
+      :milliseconds(ms) => ms
+      :minutes(minutes) => minutes * 60_000
+    }
+
+    move_clock(Duration.from_ms(skew_ms))
+    for verb in protocol.Verb.all {
+      // These two answers are about a fixed instant, and never change.
+      if verb is :at | :order { continue }
+      expect reply_to(verb).ends_with(if skew_ms.abs() > 250 { " clock=off" } else { " clock=ok" })
+    }
+  })
+}
+
 // ## The console
 
 fn run_console(words: Str, key: Str = director_key) -> scenarios.CommandResult {

@@ -73,6 +73,12 @@ fn answer(key: keys.Key, request: Request) -> Text {
   claim before sample_at(instant) { last timekeeper.now returned now and instant <= now }
   claim before schedule_at(instant) { last timekeeper.now returned instant }
 
+  // Every answer about the present ends by saying whether the clock is off.
+  claim if succeeds and request.verb is not :at | :order {
+    last timekeeper.is_off returned is_off
+      and result.ends_with(if is_off { "clock=off" } else { "clock=ok" })
+  }
+
   match (request.verb, request.arguments[..]) {
     (:sample, []) => {
       refuse_if_new()
