@@ -30,7 +30,7 @@ None.
 - A flexible hold's length is settled when the count reaches it. No `aim`, `plan` or `cancel` changes it after that, even one in the same millisecond.
 - An aim is accepted even if it's out of reach or outside every window, and the holds follow it, even out of a window.
 - Only `aim none` and a recycle drop the aim. It stays set once its time has passed, and after liftoff, when `aim none` is refused too.
-- A schedule that's larger than its request gets `short`, and is never cut to fit (rules 7 and 12). The largest request has room for any plan.
+- A schedule that's larger than its request gets `short`, and never loses a hold or a warning to fit (rules 3, 7 and 12). The largest request has room for any plan.
 - An order that's in turn and in time uses up its number, even if it's refused.
 - The count runs on while the server is down, and planned holds begin and end on time.
 - The server takes the machine's time at startup, and ignores later jumps in it. Restart the server to adopt a corrected clock.

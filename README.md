@@ -96,6 +96,7 @@ Times are RFC 3339, to the millisecond. A length is `HH:MM:SS` or `HH:MM:SS.mmm`
     hold2=T-00:04:00.000/2040-01-08T13:11:00.000Z/2040-01-08T13:26:00.000Z
     liftoff=2040-01-08T13:30:00.000Z
     in_window=yes
+    clock=ok
 
 | Field | Meaning |
 |-|-|
@@ -103,10 +104,11 @@ Times are RFC 3339, to the millisecond. A length is `HH:MM:SS` or `HH:MM:SS.mmm`
 | `holds` | The number of planned holds that are ahead, which may be 0 |
 | `hold1`, `hold2`, … | Each of them, soonest first, as `COUNT/BEGINS/ENDS`: the count at which it stops, the time when it stops, and the time when it runs again |
 | `liftoff`, `in_window` | The ones that a sample for that instant has |
+| `clock` | As in a sample. If it's `off`, the times above are by the server's clock, and not its machine's |
 
 A hold is ahead if the count has yet to reach it. So one that's under way isn't listed, and a sample's `next` gives its end. After a recycle, those after the milestone are ahead again. The times follow the lengths that the holds will really take, under the present aim. In a hold with no set end, they're as if the count resumed now.
 
-No reply is larger than its request, and a schedule is never cut to fit, so one that's too long gets `short`. **Pad the request to 8,192 bytes, which is enough for any plan,** as the console does, and have room for a reply of that size. To send less, allow 125 bytes and 75 for each hold. The usual 512 is always enough for five.
+No reply is larger than its request, and a schedule is never cut to fit, so one that's too long gets `short`. **Pad the request to 8,192 bytes, which is enough for any plan,** as the console does, and have room for a reply of that size. To send less, allow 135 bytes and 75 for each hold. The usual 512 is always enough for five.
 
 ### Orders
 `NUMBER` and `ISSUED` are the `next_order` and `time` of a `status` from the last 5 seconds. `SIGNATURE` is the HMAC-SHA-256 of `NUMBER ISSUED COMMAND`, with one space between words, under `DIRECTOR_KEY`, in hex. It's always safe to send the same order again, so do that after `unavailable` or no reply.

@@ -896,7 +896,7 @@ fn expect_schedule(time: Str, holds: [Text], liftoff: Str, in_window: Str = "yes
   for index, hold in holds { expected.add(" hold{index + 1}={hold}") }
   wait_until(today_ms(time))
   flagged = "liftoff={today(liftoff)} in_window={in_window}"
-  expect schedule() == "{expected} {flagged}"
+  expect schedule() == "{expected} {flagged} clock=ok"
   expect sample_for(time).contains(flagged)
 }
 
@@ -918,6 +918,7 @@ test "a schedule gives each hold's count and times, and saves no order" {
       "hold2=T-00:04:00.000/2040-01-08T13:06:00.000Z/2040-01-08T13:21:00.000Z",
       "liftoff=2040-01-08T13:25:00.000Z",
       "in_window=yes",
+      "clock=ok",
     ]
 
     expect saved_orders() == saved
@@ -942,7 +943,8 @@ test "a schedule flags a liftoff that misses every window" {
     _ = direct("windows {today("12:00")}/{today("12:30")}")
     _ = direct("resume {today("12:00")}")
     wait_until(today_ms("12:05"))
-    expect schedule() == "ok 1 time={today("12:05")} holds=0 liftoff={today("13:00")} in_window=no"
+    expect schedule()
+      == "ok 1 time={today("12:05")} holds=0 liftoff={today("13:00")} in_window=no clock=ok"
 
     _ = direct("windows {today("12:30")}/{today("13:00")}")
     expect field(schedule(), "in_window") == "yes"
@@ -1017,7 +1019,7 @@ test "there's no schedule before the count is started, and it takes no argument"
     shown = schedule()
     now = time_of(shown)
     liftoff = instant(now + 3_600_000)
-    expect shown == "ok 1 time={instant(now)} holds=0 liftoff={liftoff} in_window=no"
+    expect shown == "ok 1 time={instant(now)} holds=0 liftoff={liftoff} in_window=no clock=ok"
     expect send("crew", "schedule 1 all") == "error 1 malformed"
     expect schedule(padded_to: 511) == "error 1 short"
   })
@@ -1035,6 +1037,24 @@ test "a schedule that's larger than its request gets `short`, and is never cut t
     // The reply ends with a newline.
     expect schedule(padded_to: whole.size) == "error 1 short"
     expect schedule(padded_to: whole.size + 1).size == whole.size
+  })
+}
+
+test "the shortest request has room for five of the longest holds and both warnings" {
+  with_server(() => {
+    _ = direct("start T-9999:00:00")
+    for hour in 9000..9005 { _ = direct("plan T-{hour}:00:00 9999:00:00") }
+    tag = "t".repeat(32)
+    five = send("crew", "schedule {tag}")
+    expect five.count("=T-") == 5 and five.ends_with(" in_window=no clock=ok")
+    expect "{five}\n".size == 494
+
+    _ = direct("plan T-9005:00:00 9999:00:00")
+    expect send("crew", "schedule {tag}") == "error {tag} short"
+
+    for hour in 9006..9100 { _ = direct("plan T-{hour}:00:00 9999:00:00") }
+    shown = run_console("schedule", key: "").stdout
+    expect shown.count("=T-") == 100 and shown.ends_with("\nin_window=no\nclock=ok\n")
   })
 }
 
@@ -1181,6 +1201,7 @@ test "the console prints a schedule's fields, one to a line, with no key" {
         "hold2={listed("T-00:04:00", "13:06", "13:21")}",
         "liftoff={today("13:25")}",
         "in_window=yes",
+        "clock=ok",
       ]
 
     refused = run_console("schedule all", key: "")
@@ -1201,7 +1222,7 @@ test "the console shows every hold of the largest plan" {
     })
 
     liftoff = instant(resumed_at + 9_600_000)
-    expect lines[1..] == ["holds=100"] + holds + ["liftoff={liftoff}", "in_window=no"]
+    expect lines[1..] == ["holds=100"] + holds + ["liftoff={liftoff}", "in_window=no", "clock=ok"]
   })
 }
 

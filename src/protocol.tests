@@ -86,12 +86,13 @@ fn longest_schedule_reply(holds: Size) -> Text {
   last = units.last_instant + (countdown.max_holds + 1) * units.max_length
   hold = ScheduledHold { at: -units.max_length, begins: last, ends: last }
   schedule = Schedule { time: units.last_instant, holds: List.filled(holds, hold), liftoff: last }
-  ok_reply("t".repeat(32), format_schedule(FlaggedSchedule { schedule, is_in_window: true }))
+  fields = format_schedule(FlaggedSchedule { schedule, is_in_window: true })
+  ok_reply("t".repeat(32), "{fields} {format_clock(true)}")
 }
 
 test "a schedule fits in as many bytes as README.md says" {
   for holds in 0..=countdown.max_holds {
-    expect longest_schedule_reply(holds).size <= 125 + 75 * holds
+    expect longest_schedule_reply(holds).size <= 135 + 75 * holds
   }
 
   expect longest_schedule_reply(5).size <= min_request_size

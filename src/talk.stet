@@ -92,7 +92,8 @@ fn answer(key: keys.Key, request: Request) -> Text {
     }
     (:schedule, []) => {
       refuse_if_new()
-      schedule_at(timekeeper.now())
+      now = timekeeper.now()
+      "{schedule_at(now)} {clock_field()}"
     }
     (:status, []) => {
       now = timekeeper.now()

@@ -45,7 +45,7 @@ def expect_whole_schedule(client):
     """All 100 holds have to be ahead. Returns the schedule's fields."""
     schedule = client.ask("schedule", size=8192)
     names = [f"hold{number}" for number in range(1, 101)]
-    assert list(schedule) == ["time", "holds", *names, "liftoff", "in_window"]
+    assert list(schedule) == ["time", "holds", *names, "liftoff", "in_window", "clock"]
     assert schedule["holds"] == "100"
     counts, begins, ends = zip(*(schedule[name].split("/") for name in names))
     assert list(counts) == [f"T-{hour:02}:00:00.000" for hour in range(100, 0, -1)]
