@@ -4,8 +4,8 @@ import sha256
 import sim
 import tasks
 import server/scenarios {
-  becomes_true, checkpoint, kill, move_clock, power_loss, run_command, send_sigterm, set_disk_fault,
-  start, udp_connect_to, wait, write_bytes,
+  becomes_true, checkpoint, close, kill, move_clock, power_loss, run_command, send_sigterm,
+  set_disk_fault, start, start_command, udp_connect_to, udp_listen_at, wait, write_bytes,
 }
 import ./console/main as console
 import ./notation
@@ -1264,6 +1264,75 @@ test "the console refuses an order that doesn't fit in a request" {
     windows = List.filled_by(200, i => "{instant(i)}/{instant(i)}").join(" ")
     refused = run_console("windows {windows}")
     expect refused.exit_code == 2 and refused.stderr.contains("doesn't fit")
+  })
+}
+
+// ## The console, with other clients about
+
+// Runs the console through a relay. `pass_on` is given each request that the console sends, and
+// returns the reply, which is empty if it's lost.
+fn run_relayed(words: Str, pass_on: fn(Str) -> Text) -> scenarios.CommandResult {
+  udp_listen_at("relay", 8091)
+  line = "DIRECTOR_KEY='{director_key}' --server 127.0.0.1:8091 {words}"
+  process = start_command(line, program: "console")
+  var reply = ""
+  loop {
+    request = write_bytes("relay", reply, 50ms).bytes().utf8_lossy()
+    if process.exit_code() is some(exit_code) {
+      close("relay")
+      return scenarios.CommandResult {
+        exit_code,
+        stdout: process.stdout(),
+        stderr: process.stderr(),
+      }
+    }
+
+    reply = if request.is_empty() { "" } else { pass_on(request) }
+  }
+}
+
+fn forward(request: Str) -> Text { send_unpadded("relayed console", request) }
+
+fn is_order(request: Str) -> Bool { request.starts_with("order ") }
+
+fn next_order() -> Int {
+  field(send("director", "status x"), "next_order").to_int() else panic("a bad order number")
+}
+
+// Another client's `plan` is carried out between the console's status and its first order.
+fn run_overtaken(words: Str) -> scenarios.CommandResult {
+  var is_overtaken = false
+  run_relayed(words, request => {
+    if is_order(request) and not is_overtaken {
+      _ = direct("plan T-00:04:00 00:02:00")
+      is_overtaken = true
+    }
+
+    forward(request)
+  })
+}
+
+test "a hold that loses its turn is given again" {
+  with_server(() => {
+    start_running()
+    number = next_order()
+    held = run_overtaken(each("hold", "' hold '"))
+    expect held.stderr == "" and held.exit_code == 0
+    held_at = time_of(held.stdout)
+    expect held.stdout == "time={instant(held_at)}\n"
+    expect field(send("historian", "at x {instant(held_at - 1)}"), "state") == "running"
+    expect field(send("historian", "at x {instant(held_at)}"), "state") == "holding"
+    expect field(sample(), "state") == "holding" and field(schedule(), "holds") == "1"
+    expect next_order() == number + 2
+  })
+}
+
+test "a resume that loses its turn isn't given again" {
+  with_server(() => {
+    _ = direct("start T-00:10:00")
+    refused = run_overtaken("resume")
+    expect refused.exit_code == 1 and refused.stderr.contains("out_of_turn")
+    expect field(sample(), "state") == "holding"
   })
 }
 
