@@ -5,7 +5,7 @@ import sim
 import tasks
 import server/scenarios {
   becomes_true, checkpoint, close, kill, move_clock, power_loss, run_command, send_sigterm,
-  set_disk_fault, start, start_command, udp_connect_to, udp_listen_at, wait, write_bytes,
+  set_disk_fault, start, udp_connect_to, udp_listen_at, wait, write_bytes,
 }
 import ./console/main as console
 import ./notation
@@ -1269,12 +1269,15 @@ test "the console refuses an order that doesn't fit in a request" {
 
 // ## The console, with other clients about
 
+// The console has a machine of its own, so it outlasts the server's power cuts.
+fn desk() -> scenarios.TestHost { scenarios.host("desk") }
+
 // Runs the console through a relay. `pass_on` is given each request that the console sends, and
 // returns the reply, which is empty if it's lost.
 fn run_relayed(words: Str, pass_on: fn(Str) -> Text) -> scenarios.CommandResult {
   udp_listen_at("relay", 8091)
-  line = "DIRECTOR_KEY='{director_key}' --server 127.0.0.1:8091 {words}"
-  process = start_command(line, program: "console")
+  line = "DIRECTOR_KEY='{director_key}' --server server:8091 {words}"
+  process = desk().start_command(line, program: "console")
   var reply = ""
   loop {
     request = write_bytes("relay", reply, 50ms).bytes().utf8_lossy()
@@ -1333,6 +1336,167 @@ test "a resume that loses its turn isn't given again" {
     refused = run_overtaken("resume")
     expect refused.exit_code == 1 and refused.stderr.contains("out_of_turn")
     expect field(sample(), "state") == "holding"
+  })
+}
+
+test "a hold whose reply is lost isn't given again, even if the count has been resumed since" {
+  with_server(() => {
+    start_running()
+    number = next_order()
+    var first_reply = ""
+    held = run_relayed("hold", request => {
+      reply = forward(request)
+      if not is_order(request) or not first_reply.is_empty() { return reply }
+      first_reply = reply
+      _ = direct("resume")
+      ""
+    })
+
+    expect held.exit_code == 0 and held.stdout == "time={field(first_reply, "time")}\n"
+    expect field(sample(), "state") == "running" and next_order() == number + 2
+  })
+}
+
+test "a hold that always loses its turn is given up after five seconds, by the steady clock" {
+  with_server(() => {
+    start_running()
+    before = sample()
+    jump = each(0s, -1h, 1h)
+    refused = run_relayed("hold", request => {
+      if is_order(request) {
+        desk().move_clock(jump)
+        wait(100ms)
+        _ = direct("milestone top T-00:10:00")
+      }
+
+      forward(request)
+    })
+
+    after = sample()
+    expect refused.exit_code == 1 and refused.stderr.contains("out_of_turn")
+    expect 5000 <= time_of(after) - time_of(before) <= 5500
+    expect field(after, "state") == "running" and liftoff_of(after) == liftoff_of(before)
+  })
+}
+
+test "a hold that's refused for another reason isn't given again" {
+  with_server(() => {
+    start_running()
+    wait(11m)
+    number = next_order()
+    since = checkpoint()
+    refused = run_console("hold")
+    expect refused.exit_code == 1 and refused.stderr.contains("lifted_off")
+    expect checkpoint().at - since.at < 500 and next_order() == number + 1
+  })
+}
+
+// What happens to one of the console's requests.
+type Mishap =
+  | lost_request
+  | lost_reply
+  | outage(OutageMs)  // It's lost, and so are all others for this long.
+  | late_copies       // The server first gets every earlier order again.
+  | power_cut         // The server loses power before it can reply.
+
+type OutageMs = Int where 0 <= it <= 5000
+
+// Another client's order, which gets in ahead of one of the console's requests.
+table Rival | command: Str {
+  plan      | "plan T-00:04:00 00:02:00"
+  hold      | "hold"
+  resume    | "resume"
+  recycle   | "recycle top"
+}
+
+// There's one for each request in turn, and the rest get through.
+type Troubles = List<(Rival?, Mishap?)> where it.size <= 12
+
+// Returns how the console ended, and each different order that it sent.
+fn run_troubled(
+  words: Str,
+  troubles: [(Rival?, Mishap?)],
+) -> (scenarios.CommandResult, List<Text>) {
+  var orders = List<Text>(), seen = 0, silent_until = 0
+  ended = run_relayed(words, request => {
+    if is_order(request) { orders.push_unique(request) }
+    if checkpoint().at < silent_until { return "" }
+    (rival, mishap) = troubles.get(seen) else (none, none)
+    seen += 1
+    if rival is some(other) { _ = send("director", prepare(other.command)) }
+    match mishap else return forward(request) {
+      :lost_request => {}
+      :lost_reply => _ = forward(request)
+      :outage(ms) => silent_until = checkpoint().at + ms
+      :late_copies => {
+        for order in orders { _ = forward(order) }
+        return forward(request)
+      }
+      :power_cut => {
+        _ = forward(request)
+        power_loss()
+        start([])
+      }
+    }
+
+    ""
+  })
+
+  (ended, orders)
+}
+
+fn issued_at(order: Str) -> Int {
+  notation.parse_instant(order.words().list()[3]) else panic("{order} has a bad time")
+}
+
+fn expect_true_exit_code(ended: scenarios.CommandResult, orders: [Text]) {
+  // A copy gets its order's first answer, or is carried out now if it still can be.
+  carried_out = orders.map(order => forward(order)).filter(reply => reply.starts_with("ok"))
+  match ended.exit_code {
+    0 => expect carried_out.map(reply => time_of(reply)) == [time_of(ended.stdout)]
+    1 | 3 => expect carried_out.is_empty()
+    else => expect ended.exit_code == 4 and carried_out.size <= 1
+  }
+}
+
+test "whatever gets in a hold's way, it's tried for five seconds and carried out once at most" (
+  troubles: Troubles,
+) {
+  with_server(() => {
+    start_running()
+    started_at = checkpoint().at
+    (held, orders) = run_troubled("hold", troubles)
+    took = checkpoint().at - started_at
+    expect_true_exit_code(held, orders)
+
+    // A request is sent for four seconds before the console gives up on it.
+    if held.exit_code != 0 {
+      expect took >= if held.exit_code == 1 { 5000 } else { 4000 }
+    }
+
+    for order in orders { expect issued_at(order) - started_at <= 5100 }
+  })
+}
+
+const other_commands: List<Text> = [
+  "start T-00:10:00",
+  "windows",
+  "plan T-00:05:00 00:01:00",
+  "cancel T-00:04:00",
+  "aim none",
+  "resume",
+  "resume aim",
+  "milestone hold T-00:20:00",
+  "recycle top",
+  "hold on",
+]
+
+test "whatever gets in its way, no other command is given as a second order" (troubles: Troubles) {
+  with_server(() => {
+    start_running()
+    (ended, orders) = run_troubled(sim.one_of(other_commands), troubles)
+    expect orders.size <= 1
+    expect_true_exit_code(ended, orders)
   })
 }
 
