@@ -17,6 +17,7 @@ None.
 11. A flexible hold stays within its limits, and ends when displays were told, unless the director overrides it.
 12. A schedule that I'm shown has every hold that's ahead, and no other.
 13. Unless the director gives another order, or the count is in a hold with no set end, it stops and starts just when the schedule said.
+14. One `hold` from the console is carried out at most once, and its exit code tells me the truth about whether it was.
 
 ## Other rules
 - A data folder has one count, and `start` works once. The count can never be moved forward. For another launch, recycle to a milestone or use a new folder.
@@ -32,6 +33,7 @@ None.
 - Only `aim none` and a recycle drop the aim. It stays set once its time has passed, and after liftoff, when `aim none` is refused too.
 - A schedule that's larger than its request gets `short`, and never loses a hold or a warning to fit (rules 3, 7 and 12). The largest request has room for any plan.
 - An order that's in turn and in time uses up its number, even if it's refused.
+- When the console gives a `hold` again, it exits with 3 if the new `status` gets no answer, and with 1 and `out_of_turn` if that answer comes after its 5 seconds. An order that was sent within them is still sent until it's answered, for up to 4 more.
 - The count runs on while the server is down, and planned holds begin and end on time.
 - The server takes the machine's time at startup, and ignores later jumps in it. Restart the server to adopt a corrected clock.
 - For the 30 minutes, any answer to `at` or to a signed order counts as telling the present time, since it depends on it. So does a `short` for a schedule that didn't fit. A new folder whose displays have only had `not_started` has told none.

@@ -3,14 +3,19 @@
 import cli
 import codec
 import io
+import keys
 import net
 import settings
 import tasks
 import ../protocol
+import ../refusal { Refusal }
 
 // Together these stay within the time for which an order is good.
 const max_attempts = 10
 const attempt_time = 400ms
+
+// A hold isn't given again once the console has run for this long.
+const hold_retry_time = 5s
 
 // Sends a request or an order to a countdown server.
 data Options {
@@ -73,20 +78,58 @@ fn field(fields: Str, name: Str) -> Str? {
   fields.words().first_where(word => word.starts_with("{name}="))?.cut('=').1
 }
 
-fn give_order(socket: net.Socket, command: Str) -> Answer fails Failure {
-  key = Keys.get_signing_key("DIRECTOR_KEY") else fail :no_key
-  some(:ok(status)) = ask(socket, :status, "") else fail :no_server
-  number = field(status, "next_order") else fail :no_server
-  issued = field(status, "time") else fail :no_server
-  order = "{number} {issued} {command.words().list().join(" ")}"
+data Status { next_order: Text, time: Text }
+
+fn read_status(socket: net.Socket) -> Status fails Failure {
+  some(:ok(fields)) = ask(socket, :status, "") else fail :no_server
+  Status {
+    next_order: field(fields, "next_order") else fail :no_server,
+    time: field(fields, "time") else fail :no_server,
+  }
+}
+
+fn send_order(socket: net.Socket, key: keys.Key, status: Status, command: Str) -> Answer
+    fails Failure {
+  order = "{status.next_order} {status.time} {command}"
   :ok(signature) = Keys.sign(key, order) else fail :no_key
   ask(socket, :order, "{order} {codec.hex(signature)}") else fail :unsure
 }
 
+// Another order has used this one's number, so no copy of it can ever be carried out.
+fn lost_its_turn(answer: Answer) -> Bool { answer == :error(Refusal.out_of_turn.name) }
+
+// A hold that loses its turn is given again. For any other command, the director should first look
+// at what the other order changed.
+fn give_order(socket: net.Socket, command: Str, started: MonotonicTime) -> Answer fails Failure {
+  // Only a hold is given as a second order, and only if every one before it was out of turn.
+  claim before send_order {
+    send_order never failed and every send_order returned earlier {
+      command == "hold" and earlier == :error("out_of_turn")
+    }
+  }
+
+  claim if succeeds { last send_order returned result }
+
+  key = Keys.get_signing_key("DIRECTOR_KEY") else fail :no_key
+  var answer = send_order(socket, key, read_status(socket), command)
+  while command == "hold" and lost_its_turn(answer) and can_retry(started) {
+    status = read_status(socket)
+    if not can_retry(started) { break }  // The status may have taken seconds.
+    answer = send_order(socket, key, status, command)
+  }
+
+  answer
+}
+
+fn can_retry(started: MonotonicTime) -> Bool { Clock.monotonic() - started < hold_retry_time }
+
+fn single_spaced(words: [Text]) -> Text { words.join(" ").words().list().join(" ") }
+
 fn run(options: Options) -> Answer fails Failure {
+  started = Clock.monotonic()
   :ok(socket) = Udp.connect(options.server.host, options.server.port) else fail :no_server
   match protocol.Verb.from_name(options.words[0]) {
-    some(:order) | none => give_order(socket, options.words.join(" "))
+    some(:order) | none => give_order(socket, single_spaced(options.words), started)
     some(verb) => ask(socket, verb, options.words[1..].join(" ")) else fail :no_server
   }
 }
