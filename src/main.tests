@@ -1500,6 +1500,32 @@ test "whatever gets in its way, no other command is given as a second order" (tr
   })
 }
 
+// ## The console, when the server's clock is off
+
+fn clock_warnings(ended: scenarios.CommandResult) -> Int {
+  ended.stderr.lines().count(line => line.contains("clock=off"))
+}
+
+test "the console warns of a clock that's off, and still gives the order" {
+  with_server(() => {
+    started = run_console("start T-00:30:00")
+    expect started.exit_code == 0 and started.stderr == ""
+    move_clock(10m)
+
+    resumed = run_console("resume")
+    expect clock_warnings(resumed) == 1 and resumed.stderr.lines().size == 1
+    expect resumed.exit_code == 0 and resumed.stdout == "time={instant(time_of(resumed.stdout))}\n"
+    expect field(sample(), "state") == "running"
+
+    refused = run_console("resume")
+    expect clock_warnings(refused) == 1
+    expect refused.exit_code == 1 and refused.stderr.contains("not_holding")
+
+    held = run_overtaken("hold")
+    expect clock_warnings(held) == 1 and held.exit_code == 0
+  })
+}
+
 // ## A slow disk
 
 // Runs the scene while displays ask once a second for 15 s, whether or not they've been answered.
