@@ -1526,6 +1526,45 @@ test "the console warns of a clock that's off, and still gives the order" {
   })
 }
 
+// How things stand for one of the console's requests.
+data Turn { is_clock_off: Bool, rival: Rival? }
+type Turns = List<Turn> where it.size <= 8
+
+test "whatever becomes of an order, the console warns once if any status had the clock off" (
+  turns: Turns,
+) {
+  with_server(() => {
+    start_running()
+    command = each("hold", sim.one_of(other_commands), "windows {"x".repeat(8192)}")
+    var seen = 0, is_clock_off = false, was_told = false
+    ended = run_relayed(command, request => {
+      turn = turns.get(seen) else return ""  // The server then falls silent.
+      seen += 1
+      if turn.is_clock_off != is_clock_off {
+        move_clock(if is_clock_off { -10m } else { 10m })
+      }
+
+      is_clock_off = turn.is_clock_off
+      if turn.rival is some(other) { _ = send("director", prepare(other.command)) }
+      if is_clock_off and not is_order(request) { was_told = true }
+      forward(request)
+    })
+
+    expect clock_warnings(ended) == if was_told { 1 } else { 0 }
+    expect ended.stderr.lines().size == clock_warnings(ended) + min(ended.exit_code, 1)
+    expect not ended.stdout.contains("clock")
+  })
+}
+
+test "the console doesn't warn when it only shows a reply, which has the clock's field itself" {
+  with_server(() => {
+    start_running()
+    move_clock(10m)
+    shown = run_console(each("status", "sample", "schedule"))
+    expect shown.stdout.ends_with("\nclock=off\n") and shown.stderr == ""
+  })
+}
+
 // ## A slow disk
 
 // Runs the scene while displays ask once a second for 15 s, whether or not they've been answered.
