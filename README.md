@@ -35,6 +35,8 @@ The console exits with 1 if the server says no, 2 for a bad command line, 3 if i
 
 If another client's order gets in ahead of a `hold`, the console gives the hold again at once, as a new order, whatever the other was. It goes on until it gets an answer other than `out_of_turn`, but sends no new order once it has run for 5 seconds. It reports only the last outcome, and the hold is carried out at most once. Any other command exits with 1 on `out_of_turn`, so that the director can look again first.
 
+If a `status` that the console reads for an order has `clock=off`, it prints one line with `clock=off` on standard error, once for each run. It still gives the order, with the same output and exit code. The order then goes by a time that isn't the machine's, so the restart that corrects it may move the count.
+
 ### Flying to an aim
 A flexible hold has a usual length, a shortest and a longest. With an aim, it stretches or shrinks to put liftoff on that time. In a new folder, before noon:
 

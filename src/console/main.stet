@@ -80,8 +80,14 @@ fn field(fields: Str, name: Str) -> Str? {
 
 data Status { next_order: Text, time: Text }
 
-fn read_status(socket: net.Socket) -> Status fails Failure {
+// Reads the status for an order, and warns the first time that the server's clock is off.
+fn read_status(socket: net.Socket, edit has_warned: Bool) -> Status fails Failure {
   some(:ok(fields)) = ask(socket, :status, "") else fail :no_server
+  if field(fields, "clock") == "off" and not has_warned {
+    Log.line("console: warning: the server has clock=off, so restarting it may move the count")
+    has_warned = true
+  }
+
   Status {
     next_order: field(fields, "next_order") else fail :no_server,
     time: field(fields, "time") else fail :no_server,
@@ -111,9 +117,10 @@ fn give_order(socket: net.Socket, command: Str, started: MonotonicTime) -> Answe
   claim if succeeds { last send_order returned result }
 
   key = Keys.get_signing_key("DIRECTOR_KEY") else fail :no_key
-  var answer = send_order(socket, key, read_status(socket), command)
+  var has_warned = false
+  var answer = send_order(socket, key, read_status(socket, edit has_warned), command)
   while command == "hold" and lost_its_turn(answer) and can_retry(started) {
-    status = read_status(socket)
+    status = read_status(socket, edit has_warned)
     if not can_retry(started) { break }  // The status may have taken seconds.
     answer = send_order(socket, key, status, command)
   }
