@@ -1379,6 +1379,29 @@ test "a hold that always loses its turn is given up after five seconds, by the s
   })
 }
 
+test "a hold isn't given again if the new status comes after five seconds, or never" {
+  with_server(() => {
+    start_running()
+    (answered_ms, exit_code) = each((4500, 0), (5100, 1), (60_000, 3))
+    started_at = checkpoint().at
+    var is_overtaken = false
+    ended = run_relayed("hold", request => {
+      elapsed_ms = checkpoint().at - started_at
+      if is_overtaken and elapsed_ms < answered_ms { return "" }
+      if is_order(request) and not is_overtaken {
+        if elapsed_ms < 3000 { return "" }  // So the new status is still being asked for at 5 s.
+        _ = direct("plan T-00:04:00 00:02:00")
+        is_overtaken = true
+      }
+
+      forward(request)
+    })
+
+    expect ended.exit_code == exit_code and ended.stderr.contains("out_of_turn") == (exit_code == 1)
+    expect field(sample(), "state") == if exit_code == 0 { "holding" } else { "running" }
+  })
+}
+
 test "a hold that's refused for another reason isn't given again" {
   with_server(() => {
     start_running()
