@@ -10,6 +10,15 @@ import tasks
 import ../protocol
 import ../refusal { Refusal }
 
+// Only a hold is given as a second order, and only if every one before it was out of turn.
+claim before send_order(command: command) {
+  send_order never failed and every send_order(command: earlier) returned answer {
+    command == "hold" and earlier == "hold" and answer == :error("out_of_turn")
+  }
+}
+
+claim never uses Keys except [Keys.get_signing_key, send_order]
+
 // Together these stay within the time for which an order is good.
 const max_attempts = 10
 const attempt_time = 400ms
@@ -96,6 +105,8 @@ fn read_status(socket: net.Socket, edit has_warned: Bool) -> Status fails Failur
 
 fn send_order(socket: net.Socket, key: keys.Key, status: Status, command: Str) -> Answer
     fails Failure {
+  claim Keys.sign.calls.size <= 1
+
   order = "{status.next_order} {status.time} {command}"
   :ok(signature) = Keys.sign(key, order) else fail :no_key
   ask(socket, :order, "{order} {codec.hex(signature)}") else fail :unsure
@@ -107,13 +118,6 @@ fn lost_its_turn(answer: Answer) -> Bool { answer == :error(Refusal.out_of_turn.
 // A hold that loses its turn is given again. For any other command, the director should first look
 // at what the other order changed.
 fn give_order(socket: net.Socket, command: Str, started: MonotonicTime) -> Answer fails Failure {
-  // Only a hold is given as a second order, and only if every one before it was out of turn.
-  claim before send_order {
-    send_order never failed and every send_order returned earlier {
-      command == "hold" and earlier == :error("out_of_turn")
-    }
-  }
-
   claim if succeeds { last send_order returned result }
 
   key = Keys.get_signing_key("DIRECTOR_KEY") else fail :no_key
