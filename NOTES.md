@@ -53,4 +53,7 @@ None.
 - The range's network is trusted, so replies are unsigned and orders share the port. A flood could keep a hold from getting through, and a forged `status` reply could get an order signed for a later time.
 - The server refuses a damaged history. But if the file is cut short after a crash, it starts from what's left with only a line in its log. The orders in the lost part are gone, as they are if an older copy of the folder is restored.
 - A restart on a full disk may leave the server unable to save, since the store sometimes has to copy the whole history at startup. That fails after a power cut if the history is over the spare room, and now and then after any stop. Every request then gets `unavailable` until space is freed, and nothing is lost. A large plan gets there sooner, since each `plan`, `cancel` or `windows` saves it again.
+- A full disk's spare room may last under a minute if another program takes the space that comes free. The operator keeps the data on a volume that nothing else writes to.
+- A clock that's slow at a restart, by less than the length of the stop, isn't caught.
+- Large requests can crowd out an order while the server is stalled, so every client has to send its order again until it's answered.
 - Digits past a time's ninth decimal are dropped.

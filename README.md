@@ -9,13 +9,15 @@ Build the server and the director's console, and start the server. It keeps its 
     export DIRECTOR_KEY='replace this with a long random secret'
     tmp/main --listen 127.0.0.1:9123 &
 
+**Keep the data on a volume that nothing else writes to.** If another program fills the disk, the count may soon be impossible to hold, as under A full disk.
+
 After the first run, set `DATA_THERE=1`. The server then refuses to start if its history is missing, where a mistyped `--data` would otherwise begin an empty one.
 
 The server can't tell a fast clock from a long stop, and its time never goes back. So if the machine's clock is more than 30 minutes (give or take 10 seconds) after the latest time that the folder has told anyone, it refuses to start. It prints both times, changes nothing and exits with 5. A server that sat unasked counts as stopped, and a folder that has told no time always starts. Correct the clock, or if it's right, read the present time from **another** clock and pass that:
 
     tmp/main --listen 127.0.0.1:9123 --confirm-time 2040-01-08T14:00:00Z &
 
-If that's within 5 minutes of the machine's clock, the server starts on the machine's time, and the count has run on through the gap. Otherwise it refuses again. With no long gap the time is ignored, but one that can't be read always exits with 2. **A clock that's fast by less than 30 minutes isn't caught.**
+If that's within 5 minutes of the machine's clock, the server starts on the machine's time, and the count has run on through the gap. Otherwise it refuses again. With no long gap the time is ignored, but one that can't be read always exits with 2. **A clock that's fast by less than 30 minutes isn't caught. Nor is one that's slow by less than the length of the stop,** so the server then has `clock=ok`, and may show a window as open that has really been lost.
 
 Set up a count and run it:
 
@@ -115,7 +117,7 @@ A hold is ahead if the count has yet to reach it. So one that's under way isn't 
 No reply is larger than its request, and a schedule is never cut to fit, so one that's too long gets `short`. **Pad the request to 8,192 bytes, which is enough for any plan,** as the console does, and have room for a reply of that size. To send less, allow 135 bytes and 75 for each hold. The usual 512 is always enough for five.
 
 ### Orders
-`NUMBER` and `ISSUED` are the `next_order` and `time` of a `status` from the last 5 seconds. `SIGNATURE` is the HMAC-SHA-256 of `NUMBER ISSUED COMMAND`, with one space between words, under `DIRECTOR_KEY`, in hex. It's always safe to send the same order again, so do that after `unavailable` or no reply.
+`NUMBER` and `ISSUED` are the `next_order` and `time` of a `status` from the last 5 seconds. `SIGNATURE` is the HMAC-SHA-256 of `NUMBER ISSUED COMMAND`, with one space between words, under `DIRECTOR_KEY`, in hex. It's always safe to send the same order again, so do that after `unavailable` or no reply. Large requests can crowd out an order while the server is stalled, as in a slow save, so **every client has to send its order again until it's answered.**
 
 | Command | Effect |
 |-|-|
@@ -130,9 +132,12 @@ No reply is larger than its request, and a schedule is never cut to fit, so one 
 | `milestone NAME COUNT` | Names a count |
 | `recycle NAME` | Returns the count to that earlier milestone, holds there and drops the aim |
 
-On a disk that has just filled, samples, schedules, `hold`, `resume`, `recycle` and `aim` go on with any plan, by using the store's spare room of about 1 MB. Other orders may get `unavailable`, and then change nothing. Once that room is used up, every request that needs a save gets `unavailable`.
-
 The reasons for an error are listed in src/protocol.stet and src/refusal.stet, and NOTES.md has the finer rules. Replies aren't signed, and anyone who can reach the port may read the count, so keep it on the range's own network. Give each server its own key, or an order for one can be copied to another.
+
+### A full disk
+On a disk that has just filled, samples, schedules, `hold`, `resume`, `recycle` and `aim` go on for a while with any plan, by using the store's spare room of about 1 MB. Other orders may get `unavailable`, and then change nothing.
+
+**If another program takes whatever space comes free, that can last under a minute.** Once the room is used up or taken, every request that needs a save gets `unavailable` until space is freed. That includes samples and `hold`, and the count runs on. So keep the data on a volume that nothing else writes to.
 
 ## How sure it is
 ### Proved
@@ -194,7 +199,7 @@ As it runs, the server saves a *reservation*, which is the earliest time that it
 - The few lines that join the proved parts: passing an order's change on to the store, and putting a sample's or a schedule's text, or an order's outcome, in the reply.
 - That a request gets a reply at all, and for the instant that it asked about.
 - That a wrong signature fails the check, and that a stranger gets the same replies under two keys.
-- That samples and a hold get through on a slow disk. That they, `resume`, `recycle` and `aim` get through on one that has just filled up, with plans of every size.
+- That samples and a hold get through on a slow disk. That they, `resume`, `recycle` and `aim` get through on one that has just filled up, with plans of every size, if nothing else writes to it.
 - That folders from both earlier releases open, with the same past and the same answers to repeated orders.
 - That a burst of orders on a fast disk doesn't push the server's time ahead.
 - That the reservation is within 10 seconds of the latest time that was told, reading `--confirm-time`, and a refusal's exit code and message.

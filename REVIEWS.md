@@ -1,4 +1,5 @@
 # Reviews
+The owner has answered every question in the two reviews of 2027-01-09. README.md and NOTES.md say what holds now.
 
 ## 2027-01-09, at cf212cf
 **No bug found.**
