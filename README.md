@@ -161,6 +161,7 @@ The proofs cover every plan, order and instant. They take the word of the librar
 - The count stands at each listed hold's COUNT from BEGINS until ENDS. It runs at all other times, once any hold that's under way has ended.
 - In a hold with no set end, those times aren't a promise. They're the ones that `resume` would give now.
 - It's for the present instant, and has the same `liftoff` and `in_window` as a sample for that instant.
+- It ends with `clock`, as do the answers to `sample` and `status`. Whether that's rightly `off` or `ok` is only tested.
 
 **The windows**
 - A sample, past or present, or a schedule has `in_window=no` if its liftoff is outside every window, and otherwise `in_window=yes`.
@@ -175,6 +176,9 @@ The proofs cover every plan, order and instant. They take the word of the librar
 - `hold`, `resume`, `recycle` and `aim` add only the count and the aim to the history, and no copy of the plan.
 - A refused order leaves the count, the aim, the planned holds, the windows and the milestones as they were. A repeated one gets its first answer, and like one that's late or out of turn, changes nothing.
 - An order is only carried out if the signature of all its words has passed the library's check, and only confirmed once the store has saved it. The server has no other use for the key, so it can't give away a signature.
+
+**The console**
+- It never signs a second order in a run, except for a `hold`, and then only if it read `out_of_turn` as the answer to every one before.
 
 **The past**
 
@@ -203,4 +207,5 @@ As it runs, the server saves a *reservation*, which is the earliest time that it
 - That folders from both earlier releases open, with the same past and the same answers to repeated orders.
 - That a burst of orders on a fast disk doesn't push the server's time ahead.
 - That the reservation is within 10 seconds of the latest time that was told, reading `--confirm-time`, and a refusal's exit code and message.
-- That the server's time is set from the machine's at startup, the `clock` field, and the console.
+- That the server's time is set from the machine's at startup, and when `clock` is `off`.
+- The rest of the console. That a `hold` is tried for 5 seconds and carried out at most once, and that the exit code is true, are tested with rival orders, lost and repeated datagrams and power cuts. Its warning is tested with a clock that goes off at any point.
