@@ -1,39 +1,22 @@
 // These tests run the real main on a simulated network, disk and clock.
-import codec
-import sha256
 import sim
 import tasks
 import server/scenarios {
-  becomes_true, checkpoint, close, kill, move_clock, power_loss, run_command, send_sigterm,
-  set_disk_fault, start, udp_connect_to, udp_listen_at, wait, write_bytes,
+  becomes_true, checkpoint, kill, move_clock, power_loss, run_command, send_sigterm, set_disk_fault,
+  start, udp_connect_to, wait, write_bytes,
 }
-import ./console/main as console
 import ./notation
 import ./protocol
 import ./units
+import ./scenes/helpers {
+  confirming, desk, direct, direct_at, director_key, expect_hold, expect_unchanged, field,
+  fill_disk, forward, instant, is_order, liftoff_of, listed, next_order, order_at, other_commands,
+  plan_holds, prepare, reply_to, run_console, run_overtaken, run_relayed, sample, sample_for,
+  saved_orders, schedule, send, send_unpadded, signed, start_running, time_of, today, today_ms,
+  try_start, wait_until, windows_command, with_flexible_count, with_server,
+}
 
 with scenarios
-
-const director_key = "a key for the tests alone"
-
-fn with_server(scene: fn()) {
-  scenarios.run(
-    main,
-    settings: ["--listen", "127.0.0.1:8090", "DIRECTOR_KEY={director_key}"],
-    other_programs: _ => console.main(),
-    scene,
-  )
-}
-
-// Returns the reply, which is empty if there wasn't one.
-fn send_unpadded(client: Str, datagram: [u8]) -> Text {
-  udp_connect_to(client, 8090)
-  write_bytes(client, datagram, 5s).bytes().utf8_lossy().trim_end()
-}
-
-fn send(client: Str, request: Str) -> Text {
-  send_unpadded(client, request.pad_end(protocol.min_request_size))
-}
 
 test "there's no sample before the count is started" {
   with_server(() => {
@@ -70,15 +53,6 @@ test "SIGTERM stops the server at once" {
 }
 
 // ## The clock
-
-fn field(reply: Str, name: Str) -> Text {
-  reply.words().filter_map(word => word.strip_prefix("{name}=")).first()
-    else panic("{reply} has no {name}")
-}
-
-fn time_of(reply: Str) -> Int {
-  notation.parse_instant(field(reply, "time")) else panic("{reply} has a bad time")
-}
 
 test "when the machine's clock is reset, the server's runs on and is flagged" {
   with_server(() => {
@@ -122,23 +96,6 @@ test "no time is told while the disk fails" {
 }
 
 // ## Orders
-
-fn signed(text: Str, key: Str = director_key) -> Text {
-  "order x {text} {codec.hex(sha256.hmac_bytes(key, text))}"
-}
-
-// Returns a request that carries the command as the next order.
-fn prepare(command: Str) -> Text {
-  status = send("director", "status x")
-  signed("{field(status, "next_order")} {field(status, "time")} {command}")
-}
-
-// Returns the instant at which the command took effect.
-fn direct(command: Str) -> Int { time_of(send("director", prepare(command))) }
-
-fn sample() -> Text { send("display", "sample x") }
-
-fn instant(ms: Int) -> Text { notation.format_instant(ms) }
 
 test "a launch with a planned hold, a surprise hold and a return to a milestone" {
   with_server(() => {
@@ -352,18 +309,9 @@ test "the server won't start without a key" {
 
 // ## The past
 
-// Checks that the server still says what it told a display, to the letter.
-fn expect_unchanged(told: Str) {
-  expect "{send("historian", "at x {field(told, "time")}")} clock={field(told, "clock")}" == told
-}
-
 // Asks for a few samples, and returns those that came. A reply may be late, so any reply will do.
 fn watch(display: Str, times: Int) -> List<Text> {
   List.filled_by(times, _ => send(display, "sample x")).filter(reply => reply.starts_with("ok"))
-}
-
-fn start_running() {
-  for command in ["start T-00:10:00", "milestone top T-00:10:00", "resume"] { _ = direct(command) }
 }
 
 test "there's no count before the start, and none is promised for the future" {
@@ -525,28 +473,6 @@ test "samples and a hold go on when the disk fills up, by using the store's spar
 
 // ## A full disk
 
-fn fill_disk() {
-  scenarios.main_host().edit_disk(disk => { disk.free_bytes = 0 })
-}
-
-// Each is a minute long. They're five seconds apart, and end at T-00:00:05.
-fn plan_holds(number: Size, is_flexible: Bool = false) {
-  limits = if is_flexible { " 00:00:30 9999:59:59.999" } else { "" }
-  for i in 1..=number {
-    _ = direct("plan {notation.format_count(-5000 * i)} 00:01:00{limits}")
-  }
-}
-
-// One opens every two minutes from now, for a minute. They're written as briefly as they can be.
-fn windows_command(number: Size) -> Text {
-  base = checkpoint().at / 1000 * 1000
-  windows = List.filled_by(number, i => {
-    "{instant(base + i * 120_000)}/{instant(base + i * 120_000 + 60_000)}".replace(".000", "")
-  })
-
-  "windows {windows.join(" ")}".trim_end()
-}
-
 test "with a large plan and a full disk, the director can hold, resume and recycle" {
   with_server(() => {
     for command in ["start T-01:00:00", "milestone top T-01:00:00"] { _ = direct(command) }
@@ -685,67 +611,7 @@ test "a hold outlasts a power cut on a full disk, even if the history is over th
   })
 }
 
-// All that's on the disk, apart from the reservation.
-fn saved_orders() -> List<scenarios.StoredRow> {
-  scenarios.stored_rows().filter(row => row.table != "reserved_through")
-}
-
 // ## A count that's flown to an aim
-
-// The instant at which the scene's day reads HH:MM or HH:MM:SS.mmm, in UTC.
-fn today_ms(time: Str) -> Int {
-  since_midnight = notation.parse_length(if time.size == 5 { "{time}:00" } else { time })
-  checkpoint().at / 86_400_000 * 86_400_000 + (since_midnight else panic("{time} isn't a time"))
-}
-
-fn today(time: Str) -> Text { instant(today_ms(time)) }
-
-fn wait_until(ms: Int) {
-  expect checkpoint().at <= ms
-  wait(Duration.from_ms(ms - checkpoint().at))
-}
-
-// Sends an order so that it's tried at just that time, and returns the answer.
-fn order_at(time: Str, command: Str) -> Text {
-  wait_until(today_ms(time) - 500)
-  order = prepare(command)
-  wait_until(today_ms(time) - 1)
-  send("director", order)
-}
-
-fn direct_at(time: Str, command: Str) { expect time_of(order_at(time, command)) == today_ms(time) }
-
-// The sample for that time, which is waited for if it hasn't come.
-fn sample_for(time: Str) -> Text {
-  wait_until(max(today_ms(time), checkpoint().at))
-  send("display", "at x {today(time)}")
-}
-
-fn expect_hold(count: Str, from: Str, until: Str) {
-  expect sample_for(from).contains("count={count}.000 state=holding next=resume@{today(until)}")
-  expect sample_for(until).contains("count={count}.000 state=running")
-  before = send("display", "at x {instant(today_ms(from) - 1)}")
-  expect before.contains("state=running next=hold@{today(from)}")
-}
-
-// Runs the scene from just before noon, when an hour's count with two flexible holds begins.
-fn with_flexible_count(aim: Str?, scene: fn()) {
-  sim.set_max_delay(0ms)  // These scenes give orders at exact milliseconds.
-  with_server(() => {
-    wait_until(today_ms("11:55"))
-    commands: List<Text> = [
-      "start T-01:00:00",
-      "milestone top T-01:00:00",
-      "plan T-00:20:00 00:10:00 00:02:00 00:20:00",
-      "plan T-00:04:00 00:15:00 00:05:00 00:30:00",
-      "windows {today("13:20")}/{today("13:40")}",
-      "resume {today("12:00")}",
-    ]
-    for command in commands { _ = direct(command) }
-    if aim is some(time) { _ = direct("aim {today(time)}") }
-    scene()
-  })
-}
 
 test "with no aim, or one that was dropped, flexible holds last their usual lengths" {
   is_dropped = each(false, true)
@@ -883,12 +749,6 @@ test "bad limits and aims are refused" {
 }
 
 // ## The schedule
-
-fn schedule(padded_to: Size = protocol.min_request_size) -> Text {
-  send_unpadded("crew", "schedule 1".pad_end(padded_to))
-}
-
-fn listed(count: Str, from: Str, until: Str) -> Text { "{count}.000/{today(from)}/{today(until)}" }
 
 // Waits for that time, and checks every byte of the schedule.
 fn expect_schedule(time: Str, holds: [Text], liftoff: Str, in_window: Str = "yes") {
@@ -1091,18 +951,6 @@ test "no schedule is shown while the disk fails" {
 
 // ## Warnings, in every kind of reply
 
-fn reply_to(verb: protocol.Verb) -> Text {
-  match verb {
-    :sample | :schedule | :status => send("crew", "{verb.name} x")
-    :at => send("crew", "at x {field(sample(), "time")}")
-    :order => send("director", prepare("milestone top T-00:10:00"))
-  }
-}
-
-fn liftoff_of(reply: Str) -> Int {
-  notation.parse_instant(field(reply, "liftoff")) else panic("{reply} has a bad liftoff")
-}
-
 // How long after the projected liftoff a window opens or closes.
 type OffsetMs = Int where -500 <= it <= 500
 
@@ -1150,10 +998,6 @@ test "every reply about the present says whether the clock is off" (skew: Skew) 
 }
 
 // ## The console
-
-fn run_console(words: Str, key: Str = director_key) -> scenarios.CommandResult {
-  run_command("DIRECTOR_KEY='{key}' --server 127.0.0.1:8090 {words}", program: "console")
-}
 
 test "the console gives orders and shows samples" {
   with_server(() => {
@@ -1268,52 +1112,6 @@ test "the console refuses an order that doesn't fit in a request" {
 }
 
 // ## The console, with other clients about
-
-// The console has a machine of its own, so it outlasts the server's power cuts.
-fn desk() -> scenarios.TestHost { scenarios.host("desk") }
-
-// Runs the console through a relay. `pass_on` is given each request that the console sends, and
-// returns the reply, which is empty if it's lost.
-fn run_relayed(words: Str, pass_on: fn(Str) -> Text) -> scenarios.CommandResult {
-  udp_listen_at("relay", 8091)
-  line = "DIRECTOR_KEY='{director_key}' --server server:8091 {words}"
-  process = desk().start_command(line, program: "console")
-  var reply = ""
-  loop {
-    request = write_bytes("relay", reply, 50ms).bytes().utf8_lossy()
-    if process.exit_code() is some(exit_code) {
-      close("relay")
-      return scenarios.CommandResult {
-        exit_code,
-        stdout: process.stdout(),
-        stderr: process.stderr(),
-      }
-    }
-
-    reply = if request.is_empty() { "" } else { pass_on(request) }
-  }
-}
-
-fn forward(request: Str) -> Text { send_unpadded("relayed console", request) }
-
-fn is_order(request: Str) -> Bool { request.starts_with("order ") }
-
-fn next_order() -> Int {
-  field(send("director", "status x"), "next_order").to_int() else panic("a bad order number")
-}
-
-// Another client's `plan` is carried out between the console's status and its first order.
-fn run_overtaken(words: Str) -> scenarios.CommandResult {
-  var is_overtaken = false
-  run_relayed(words, request => {
-    if is_order(request) and not is_overtaken {
-      _ = direct("plan T-00:04:00 00:02:00")
-      is_overtaken = true
-    }
-
-    forward(request)
-  })
-}
 
 test "a hold that loses its turn is given again" {
   with_server(() => {
@@ -1501,19 +1299,6 @@ test "whatever gets in a hold's way, it's tried for five seconds and carried out
   })
 }
 
-const other_commands: List<Text> = [
-  "start T-00:10:00",
-  "windows",
-  "plan T-00:05:00 00:01:00",
-  "cancel T-00:04:00",
-  "aim none",
-  "resume",
-  "resume aim",
-  "milestone hold T-00:20:00",
-  "recycle top",
-  "hold on",
-]
-
 test "whatever gets in its way, no other command is given as a second order" (troubles: Troubles) {
   with_server(() => {
     start_running()
@@ -1682,13 +1467,6 @@ test "a hold whose save fails just after a slow spell doesn't contradict a displ
 
 // ## A long gap at startup
 
-// Starts the stopped server, and gives it time to listen or to exit.
-fn try_start(flags: Str = "") -> scenarios.HostProcess {
-  server = scenarios.start_command("--listen 127.0.0.1:8090 {flags}")
-  _ = server.wait_for_exit(6s)
-  server
-}
-
 test "a start with the clock a day fast is refused, and does no harm to the count" {
   with_server(() => {
     start_running()
@@ -1775,10 +1553,6 @@ test "a hold lasts through a stop of 29 minutes, but a start after 31 is refused
     wait(31m)
     expect try_start().exit_code() == 5
   })
-}
-
-fn confirming(offset: Duration) -> Text {
-  "--confirm-time={instant(checkpoint().at + offset.ms())}"
 }
 
 test "after a long stop, the server starts if the time is confirmed to within five minutes" {
