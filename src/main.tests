@@ -9,11 +9,12 @@ import ./notation
 import ./protocol
 import ./units
 import ./scenes/helpers {
-  confirming, desk, direct, direct_at, director_key, expect_hold, expect_unchanged, field,
-  fill_disk, forward, instant, is_order, liftoff_of, listed, next_order, order_at, other_commands,
-  plan_holds, prepare, reply_to, run_console, run_overtaken, run_relayed, sample, sample_for,
-  saved_orders, schedule, send, send_unpadded, signed, start_running, time_of, today, today_ms,
-  try_start, wait_until, windows_command, with_flexible_count, with_server,
+  attempt, confirming, desk, direct, direct_at, director_key, expect_hold, expect_unchanged, field,
+  fill_disk, forward, instant, is_order, liftoff_of, listed, look_up, ms_of, next_order, order_at,
+  other_commands, plan_holds, prepare, reply_to, restart_after_power_cut, run_console,
+  run_overtaken, run_relayed, sample, sample_for, saved_orders, schedule, send, send_unpadded,
+  signed, start_running, time_of, today, today_ms, try_start, wait_until, windows_command,
+  with_flexible_count, with_server,
 }
 
 with scenarios
@@ -126,7 +127,7 @@ test "a launch with a planned hold, a surprise hold and a return to a milestone"
 
     wait(7m)
     expect field(sample(), "count").starts_with("T+00:00:00")
-    expect send("director", prepare("hold")) == "error x lifted_off"
+    expect attempt("hold") == "error x lifted_off"
   })
 }
 
@@ -134,12 +135,12 @@ test "a planned hold can be canceled, but no hold can end in the past" {
   with_server(() => {
     base = direct("start T-00:10:00")
     _ = direct("plan T-00:04:00 00:02:00")
-    expect send("director", prepare("resume {instant(base)}")) == "error x in_the_past"
+    expect attempt("resume {instant(base)}") == "error x in_the_past"
     resumed_at = direct("resume")
     expect field(sample(), "next") == "hold@{instant(resumed_at + 360_000)}"
     _ = direct("cancel T-00:04:00")
     expect field(sample(), "next") == "liftoff@{instant(resumed_at + 600_000)}"
-    expect send("director", prepare("cancel T-00:04:00")) == "error x no_such_hold"
+    expect attempt("cancel T-00:04:00") == "error x no_such_hold"
   })
 }
 
@@ -245,7 +246,7 @@ test "nothing that a stranger is told depends on the key" {
     send_sigterm()
     start(["DIRECTOR_KEY=another key, which is longer than the first one"])
     expect probes.map(probe => send("stranger", probe)) == first
-    expect send("director", prepare("resume")) == "error x forbidden"
+    expect attempt("resume") == "error x forbidden"
   })
 }
 
@@ -257,8 +258,7 @@ test "a copy of an order gets the first answer and does nothing, even after a re
     _ = direct("resume")
     expect send("stranger", hold) == answer
 
-    power_loss()
-    start([])
+    restart_after_power_cut()
     wait(1m)
     expect send("stranger", hold) == answer
     expect field(sample(), "state") == "running"
@@ -317,9 +317,9 @@ fn watch(display: Str, times: Int) -> List<Text> {
 test "there's no count before the start, and none is promised for the future" {
   with_server(() => {
     started = direct("start T-00:10:00")
-    expect send("historian", "at x {instant(started - 1)}") == "error x not_started"
-    expect field(send("historian", "at x {instant(started)}"), "count") == "T-00:10:00.000"
-    expect send("historian", "at x {instant(started + 5000)}") == "error x future"
+    expect look_up(started - 1) == "error x not_started"
+    expect field(look_up(started), "count") == "T-00:10:00.000"
+    expect look_up(started + 5000) == "error x future"
     expect send("historian", "at x yesterday") == "error x malformed"
   })
 }
@@ -327,8 +327,8 @@ test "there's no count before the start, and none is promised for the future" {
 test "the present instant can be looked up, but not the next" {
   with_server(() => {
     start_running()
-    expect send("historian", "at x {instant(checkpoint().at)}").starts_with("ok x")
-    expect send("historian", "at x {instant(checkpoint().at + 1)}") == "error x future"
+    expect look_up(checkpoint().at).starts_with("ok x")
+    expect look_up(checkpoint().at + 1) == "error x future"
   })
 }
 
@@ -362,13 +362,13 @@ type Actions = List<Action> where it.size <= 10
 
 fn act(action: Action) {
   match action {
-    :hold | :resume => _ = send("director", prepare(action.name))
-    :recycle => _ = send("director", prepare("recycle top"))
-    :plan => _ = send("director", prepare("plan T-00:09:58 00:00:02"))
-    :plan_flexible => _ = send("director", prepare("plan T-00:09:59 00:00:02 00:00:01 00:00:04"))
+    :hold | :resume => _ = attempt(action.name)
+    :recycle => _ = attempt("recycle top")
+    :plan => _ = attempt("plan T-00:09:58 00:00:02")
+    :plan_flexible => _ = attempt("plan T-00:09:59 00:00:02 00:00:01 00:00:04")
     :aim => _ = direct("aim {instant(time_of(sample()) + 603_000)}")
     :drop_aim => _ = direct("aim none")
-    :resume_for_aim => _ = send("director", prepare("resume aim"))
+    :resume_for_aim => _ = attempt("resume aim")
     :windows => _ = direct("windows {instant(0)}/{instant(checkpoint().at + 603_000)}")
     :pause => wait(3s)
     :crash | :crash_and_lose_an_hour => {
@@ -430,8 +430,7 @@ test "whatever fails, a confirmed hold is kept, and no display is contradicted" 
     (answer, told) = simulate(() => order_while_watched(hold))
 
     latest = sample()
-    power_loss()
-    start([])
+    restart_after_power_cut()
     for each_sample in told + [latest] { expect_unchanged(each_sample) }
     if answer.starts_with("ok") { expect field(latest, "state") == "holding" }
     expect field(sample(), "state") == field(latest, "state")
@@ -465,8 +464,7 @@ test "samples and a hold go on when the disk fills up, by using the store's spar
     expect field(sample(), "state") == "running"
     _ = direct("hold")
 
-    power_loss()
-    start([])
+    restart_after_power_cut()
     expect field(sample(), "state") == "holding"
   })
 }
@@ -484,8 +482,7 @@ test "with a large plan and a full disk, the director can hold, resume and recyc
     before = sample()
     held_at = direct("hold")
 
-    power_loss()
-    start([])
+    restart_after_power_cut()
     held = sample()
     expect field(held, "state") == "holding"
     expect field(held, "count") == notation.format_count(held_at - resumed_at - 3_600_000)
@@ -514,8 +511,7 @@ test "with the largest flexible plan and a full disk, the director can aim and r
     _ = direct("resume aim")
     aimed = sample()
 
-    power_loss()
-    start([])
+    restart_after_power_cut()
     expect sample().contains("next=resume@{instant(aim - 9_600_000)} liftoff={instant(aim)}")
     _ = direct("aim none")
     expect not sample().contains("aim=")
@@ -571,22 +567,20 @@ test "whatever the plan and the other orders, the director can stop the count on
         :cancel => "cancel T-00:00:05"
         :windows(number) => windows_command(number)
         :crash => {
-          power_loss()
-          start([])
+          restart_after_power_cut()
           continue
         }
       }
 
       saved = saved_orders()
-      if send("director", prepare(command)) == "error x unavailable" {
+      if attempt(command) == "error x unavailable" {
         expect step is :plan | :cancel | :windows(_)
         expect saved_orders() == saved
       }
     }
 
     held = sample()
-    power_loss()
-    start([])
+    restart_after_power_cut()
     expect sample().contains("count={field(held, "count")} state=holding next=none")
     for each_sample in told + [held] { expect_unchanged(each_sample) }
   })
@@ -602,8 +596,7 @@ test "a hold outlasts a power cut on a full disk, even if the history is over th
     _ = direct("hold")
     held = sample()
 
-    power_loss()
-    start([])
+    restart_after_power_cut()
     scenarios.main_host().edit_disk(disk => { disk.free_bytes = 1_000_000_000 })
     expect becomes_true(1m, () => sample().starts_with("ok"))
     expect sample().contains("count={field(held, "count")} state=holding")
@@ -688,7 +681,7 @@ test "a new aim leaves the hold that's under way alone, until it's resumed for t
     _ = direct("resume aim")
     expect sample().contains("next=resume@{today("13:34")} liftoff={today("13:38")}")
     _ = direct("aim {today("13:18")}")
-    expect send("director", prepare("resume aim")) == "error x out_of_reach"
+    expect attempt("resume aim") == "error x out_of_reach"
     expect field(sample(), "next") == "resume@{today("13:34")}"
     expect field(sample_for("13:34"), "state") == "running"
   })
@@ -726,7 +719,7 @@ test "holds flex while the server is down, and a recycle drops the aim but not f
     direct_at("13:00", "recycle top")
     recycled = sample_for("13:00")
     expect field(recycled, "liftoff") == today("14:25") and recycled.ends_with("hold_last=none")
-    expect send("director", prepare("resume aim")) == "error x no_aim"
+    expect attempt("resume aim") == "error x no_aim"
     expect sample_for("12:45") == held
     expect held.ends_with("aim={today("13:30")} slack=00:20:00.000")
   })
@@ -735,16 +728,14 @@ test "holds flex while the server is down, and a recycle drops the aim but not f
 test "bad limits and aims are refused" {
   with_flexible_count(none, () => {
     malformed = ["plan T-00:10:00 00:05:00 00:06:00 00:10:00", "plan T-00:10:00 00:05:00 00:01:00"]
-    for command in malformed {
-      expect send("director", prepare(command)) == "error x malformed"
-    }
+    for command in malformed { expect attempt(command) == "error x malformed" }
 
-    expect send("director", prepare("aim")) == "error x malformed"
+    expect attempt("aim") == "error x malformed"
     expect order_at("12:05", "aim {today("12:04")}") == "error x in_the_past"
-    expect send("director", prepare("resume aim")) == "error x not_holding"
+    expect attempt("resume aim") == "error x not_holding"
     expect order_at("13:26", "aim {today("14:00")}") == "error x lifted_off"
-    expect send("director", prepare("aim {today("12:04")}")) == "error x lifted_off"
-    expect send("director", prepare("aim none")) == "error x lifted_off"
+    expect attempt("aim {today("12:04")}") == "error x lifted_off"
+    expect attempt("aim none") == "error x lifted_off"
   })
 }
 
@@ -849,8 +840,7 @@ test "a schedule follows a changed plan, and is the same after a restart" {
     _ = direct("cancel T-00:04:00")
     holds = [listed("T-00:30:00", "12:30", "12:33"), listed("T-00:20:00", "12:43", "12:53")]
     expect_schedule("12:06", holds, "13:13", "no")
-    power_loss()
-    start([])
+    restart_after_power_cut()
     expect_schedule("12:07", holds, "13:13", "no")
   })
 }
@@ -934,8 +924,7 @@ test "a crew that asks while a hold is being saved is shown the liftoff that the
 
     expect answer.starts_with("ok")
     for reply in shown {
-      past = send("historian", "at x {field(reply, "time")}")
-      expect field(reply, "liftoff") == field(past, "liftoff")
+      expect field(reply, "liftoff") == field(look_up(time_of(reply)), "liftoff")
     }
   })
 }
@@ -952,11 +941,11 @@ test "no schedule is shown while the disk fails" {
 // ## Warnings, in every kind of reply
 
 // How long after the projected liftoff a window opens or closes.
-type OffsetMs = Int where -500 <= it <= 500
+type EdgeMs = Int where -500 <= it <= 500
 
 test "every reply that gives a liftoff says whether it's in a window" (
   actions: Actions,
-  edges: (OffsetMs, OffsetMs),
+  edges: (EdgeMs, EdgeMs),
   is_late: Bool,
 ) {
   with_server(() => {
@@ -978,7 +967,9 @@ test "every reply that gives a liftoff says whether it's in a window" (
 }
 
 // How far the machine's clock is moved: by about the 250 ms that's allowed, or by much more.
-type Skew = milliseconds(OffsetMs) | minutes(Minutes)
+type Skew = milliseconds(SkewMs) | minutes(SkewMinutes)
+type SkewMs = Int where -500 <= it <= 500
+type SkewMinutes = Int where -3000 <= it <= 3000
 
 test "every reply about the present says whether the clock is off" (skew: Skew) {
   with_server(() => {
@@ -1121,8 +1112,8 @@ test "a hold that loses its turn is given again" {
     expect held.stderr == "" and held.exit_code == 0
     held_at = time_of(held.stdout)
     expect held.stdout == "time={instant(held_at)}\n"
-    expect field(send("historian", "at x {instant(held_at - 1)}"), "state") == "running"
-    expect field(send("historian", "at x {instant(held_at)}"), "state") == "holding"
+    expect field(look_up(held_at - 1), "state") == "running"
+    expect field(look_up(held_at), "state") == "holding"
     expect field(sample(), "state") == "holding" and field(schedule(), "holds") == "1"
     expect next_order() == number + 2
   })
@@ -1244,7 +1235,7 @@ fn run_troubled(
     if checkpoint().at < silent_until { return "" }
     (rival, mishap) = troubles.get(seen) else (none, none)
     seen += 1
-    if rival is some(other) { _ = send("director", prepare(other.command)) }
+    if rival is some(other) { _ = attempt(other.command) }
     match mishap else return forward(request) {
       :lost_request => {}
       :lost_reply => _ = forward(request)
@@ -1255,8 +1246,7 @@ fn run_troubled(
       }
       :power_cut => {
         _ = forward(request)
-        power_loss()
-        start([])
+        restart_after_power_cut()
       }
     }
 
@@ -1266,9 +1256,7 @@ fn run_troubled(
   (ended, orders)
 }
 
-fn issued_at(order: Str) -> Int {
-  notation.parse_instant(order.words().list()[3]) else panic("{order} has a bad time")
-}
+fn issued_at(order: Str) -> Int { ms_of(order.words().list()[3]) }
 
 fn expect_true_exit_code(ended: scenarios.CommandResult, orders: [Text]) {
   // A copy gets its order's first answer, or is carried out now if it still can be.
@@ -1353,7 +1341,7 @@ test "whatever becomes of an order, the console warns once if any status had the
       }
 
       is_clock_off = turn.is_clock_off
-      if turn.rival is some(other) { _ = send("director", prepare(other.command)) }
+      if turn.rival is some(other) { _ = attempt(other.command) }
       if is_clock_off and not is_order(request) { was_told = true }
       forward(request)
     })
@@ -1432,7 +1420,7 @@ test "a restart after a slow save waits at most five seconds, and doesn't set th
   with_server(() => {
     start_running()
     set_disk_fault(:slow(each(2s, 1m)))
-    _ = send("director", prepare("hold"))
+    _ = attempt("hold")
     set_disk_fault(:ok)
     wait(1m)
     before = sample()

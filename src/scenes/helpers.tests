@@ -4,7 +4,8 @@ import codec
 import sha256
 import sim
 import server/scenarios {
-  checkpoint, close, run_command, udp_connect_to, udp_listen_at, wait, write_bytes,
+  checkpoint, close, power_loss, run_command, start, udp_connect_to, udp_listen_at, wait,
+  write_bytes,
 }
 import ../console/main as console
 import ../main
@@ -24,6 +25,11 @@ pub fn with_server(scene: fn()) {
   )
 }
 
+pub fn restart_after_power_cut() {
+  power_loss()
+  start([])
+}
+
 // Starts the stopped server, and gives it time to listen or to exit.
 pub fn try_start(flags: Str = "") -> scenarios.HostProcess {
   server = scenarios.start_command("--listen 127.0.0.1:8090 {flags}")
@@ -31,6 +37,7 @@ pub fn try_start(flags: Str = "") -> scenarios.HostProcess {
   server
 }
 
+// The flag that confirms a time this far from the machine's.
 pub fn confirming(offset: Duration) -> Text {
   "--confirm-time={instant(checkpoint().at + offset.ms())}"
 }
@@ -47,6 +54,10 @@ pub fn saved_orders() -> List<scenarios.StoredRow> {
 // ## Times and fields
 
 pub fn instant(ms: Int) -> Text { notation.format_instant(ms) }
+
+pub fn ms_of(time: Str) -> Int {
+  notation.parse_instant(time) else panic("{time} isn't a time")
+}
 
 // The instant at which the scene's day reads HH:MM or HH:MM:SS.mmm, in UTC.
 pub fn today_ms(time: Str) -> Int {
@@ -66,13 +77,9 @@ pub fn field(reply: Str, name: Str) -> Text {
     else panic("{reply} has no {name}")
 }
 
-pub fn time_of(reply: Str) -> Int {
-  notation.parse_instant(field(reply, "time")) else panic("{reply} has a bad time")
-}
+pub fn time_of(reply: Str) -> Int { ms_of(field(reply, "time")) }
 
-pub fn liftoff_of(reply: Str) -> Int {
-  notation.parse_instant(field(reply, "liftoff")) else panic("{reply} has a bad liftoff")
-}
+pub fn liftoff_of(reply: Str) -> Int { ms_of(field(reply, "liftoff")) }
 
 // ## Requests
 
@@ -88,16 +95,19 @@ pub fn send(client: Str, request: Str) -> Text {
 
 pub fn sample() -> Text { send("display", "sample x") }
 
+pub fn look_up(ms: Int) -> Text { send("historian", "at x {instant(ms)}") }
+
 // The sample for that time, which is waited for if it hasn't come.
 pub fn sample_for(time: Str) -> Text {
   wait_until(max(today_ms(time), checkpoint().at))
-  send("display", "at x {today(time)}")
+  look_up(today_ms(time))
 }
 
 pub fn schedule(padded_to: Size = protocol.min_request_size) -> Text {
   send_unpadded("crew", "schedule 1".pad_end(padded_to))
 }
 
+// A hold as a schedule gives it, with its times today.
 pub fn listed(count: Str, from: Str, until: Str) -> Text {
   "{count}.000/{today(from)}/{today(until)}"
 }
@@ -108,14 +118,13 @@ pub fn next_order() -> Int {
 
 // Checks that the server still says what it told a display, to the letter.
 pub fn expect_unchanged(told: Str) {
-  expect "{send("historian", "at x {field(told, "time")}")} clock={field(told, "clock")}" == told
+  expect "{look_up(time_of(told))} clock={field(told, "clock")}" == told
 }
 
 pub fn expect_hold(count: Str, from: Str, until: Str) {
   expect sample_for(from).contains("count={count}.000 state=holding next=resume@{today(until)}")
   expect sample_for(until).contains("count={count}.000 state=running")
-  before = send("display", "at x {instant(today_ms(from) - 1)}")
-  expect before.contains("state=running next=hold@{today(from)}")
+  expect look_up(today_ms(from) - 1).contains("state=running next=hold@{today(from)}")
 }
 
 // ## Orders
@@ -130,8 +139,11 @@ pub fn prepare(command: Str) -> Text {
   signed("{field(status, "next_order")} {field(status, "time")} {command}")
 }
 
-// Returns the instant at which the command took effect.
-pub fn direct(command: Str) -> Int { time_of(send("director", prepare(command))) }
+// Gives the command as the next order, and returns the answer, which may be an error.
+pub fn attempt(command: Str) -> Text { send("director", prepare(command)) }
+
+// For a command that has to be carried out. Returns the instant at which it took effect.
+pub fn direct(command: Str) -> Int { time_of(attempt(command)) }
 
 // Sends an order so that it's tried at just that time, and returns the answer.
 pub fn order_at(time: Str, command: Str) -> Text {
@@ -145,11 +157,12 @@ pub fn direct_at(time: Str, command: Str) {
   expect time_of(order_at(time, command)) == today_ms(time)
 }
 
+// Makes a request with this verb that a started count has an answer for.
 pub fn reply_to(verb: protocol.Verb) -> Text {
   match verb {
     :sample | :schedule | :status => send("crew", "{verb.name} x")
     :at => send("crew", "at x {field(sample(), "time")}")
-    :order => send("director", prepare("milestone top T-00:10:00"))
+    :order => attempt("milestone top T-00:10:00")
   }
 }
 
@@ -244,6 +257,7 @@ pub fn run_overtaken(words: Str) -> scenarios.CommandResult {
   })
 }
 
+// Commands that the console mustn't take for a `hold`.
 pub const other_commands: List<Text> = [
   "start T-00:10:00",
   "windows",
