@@ -7,14 +7,13 @@ import server/scenarios {
 }
 import ./notation
 import ./protocol
-import ./units
 import ./scenes/helpers {
-  attempt, confirming, desk, direct, direct_at, director_key, expect_hold, expect_unchanged, field,
-  fill_disk, forward, instant, is_order, liftoff_of, listed, look_up, ms_of, next_order, order_at,
-  other_commands, plan_holds, prepare, reply_to, restart_after_power_cut, run_console,
-  run_overtaken, run_relayed, sample, sample_for, saved_orders, schedule, send, send_unpadded,
-  signed, start_running, time_of, today, today_ms, try_start, wait_until, windows_command,
-  with_flexible_count, with_server,
+  act, Action, Actions, attempt, confirming, desk, direct, direct_at, director_key, expect_hold,
+  expect_unchanged, field, fill_disk, for_short_count, forward, instant, is_order, liftoff_of,
+  listed, look_up, ms_of, next_order, order_at, other_commands, plan_holds, prepare, reply_to,
+  restart_after_power_cut, Rival, run_console, run_overtaken, run_relayed, sample, sample_for,
+  saved_orders, schedule, send, send_unpadded, signed, start_running, time_of, today, today_ms,
+  try_start, wait_until, WindowCount, windows_command, with_flexible_count, with_server,
 }
 
 with scenarios
@@ -344,48 +343,13 @@ test "the count runs on while the server is down" {
   })
 }
 
-type Action =
-  | hold
-  | resume
-  | recycle
-  | plan
-  | plan_flexible
-  | windows
-  | aim
-  | drop_aim
-  | resume_for_aim
-  | pause
-  | crash
-  | crash_and_lose_an_hour
-
-type Actions = List<Action> where it.size <= 10
-
-fn act(action: Action) {
-  match action {
-    :hold | :resume => _ = attempt(action.name)
-    :recycle => _ = attempt("recycle top")
-    :plan => _ = attempt("plan T-00:09:58 00:00:02")
-    :plan_flexible => _ = attempt("plan T-00:09:59 00:00:02 00:00:01 00:00:04")
-    :aim => _ = direct("aim {instant(time_of(sample()) + 603_000)}")
-    :drop_aim => _ = direct("aim none")
-    :resume_for_aim => _ = attempt("resume aim")
-    :windows => _ = direct("windows {instant(0)}/{instant(checkpoint().at + 603_000)}")
-    :pause => wait(3s)
-    :crash | :crash_and_lose_an_hour => {
-      power_loss()
-      if action is :crash_and_lose_an_hour { move_clock(-1h) }
-      start([])
-    }
-  }
-}
-
-test "whatever happens later, the past stays as it was told" (actions: Actions) {
+test "whatever happens later, the past stays as it was told" (drawn: Actions) {
   with_server(() => {
     start_running()
     var told = List<Text>()
-    for action in actions {
+    for action in for_short_count(drawn) {
       told.push(sample())
-      act(action)
+      _ = act(action)
     }
 
     for each_sample in told { expect_unchanged(each_sample) }
@@ -520,28 +484,23 @@ test "with the largest flexible plan and a full disk, the director can aim and r
 }
 
 type HoldCount = Int where 0 <= it <= 100
-type WindowCount = Int where 0 <= it <= 192  // No more fit in a request.
 
-type Step =
-  | hold
-  | resume
-  | resume_later
-  | resume_for_aim
-  | recycle
-  | aim
-  | drop_aim
-  | plan
-  | cancel
-  | windows(WindowCount)
-  | crash
+// Takes up to six actions that suit a count with the holds of `plan_holds`.
+fn for_large_plan(drawn: Actions) -> List<Action> {
+  suited = drawn.filter(action => match action {
+    :hold | :resume | :resume_later | :resume_for_aim | :recycle | :aim_far | :drop_aim => true
+    :plan_last | :cancel_last | :windows(_) | :crash => true
+    else => false
+  })
 
-type Steps = List<Step> where it.size <= 6
+  copy suited.first_items(6)
+}
 
 test "whatever the plan and the other orders, the director can stop the count on a full disk" (
   holds: HoldCount,
   is_flexible: Bool,
   windows: WindowCount,
-  steps: Steps,
+  drawn: Actions,
 ) {
   with_server(() => {
     name = "n".repeat(64)
@@ -552,29 +511,12 @@ test "whatever the plan and the other orders, the director can stop the count on
     fill_disk()
 
     var told = List<Text>()
-    for step in steps + [Step.hold] {
+    for action in for_large_plan(drawn) + [Action.hold] {
       wait(2s)
       told.push(sample())
-      command: Text = match step {
-        :hold => "hold"
-        :resume => "resume"
-        :resume_later => "resume {instant(checkpoint().at + 3000)}"
-        :resume_for_aim => "resume aim"
-        :recycle => "recycle {name}"
-        :aim => "aim {instant(units.last_instant)}"
-        :drop_aim => "aim none"
-        :plan => "plan T-00:00:05 00:02:00"
-        :cancel => "cancel T-00:00:05"
-        :windows(number) => windows_command(number)
-        :crash => {
-          restart_after_power_cut()
-          continue
-        }
-      }
-
       saved = saved_orders()
-      if attempt(command) == "error x unavailable" {
-        expect step is :plan | :cancel | :windows(_)
+      if act(action, milestone: name) == "error x unavailable" {
+        expect action is :plan_last | :cancel_last | :windows(_)
         expect saved_orders() == saved
       }
     }
@@ -944,13 +886,13 @@ test "no schedule is shown while the disk fails" {
 type EdgeMs = Int where -500 <= it <= 500
 
 test "every reply that gives a liftoff says whether it's in a window" (
-  actions: Actions,
+  drawn: Actions,
   edges: (EdgeMs, EdgeMs),
   is_late: Bool,
 ) {
   with_server(() => {
     start_running()
-    for action in actions { act(action) }
+    for action in for_short_count(drawn) { _ = act(action) }
     if is_late { wait(11m, jumps: 1) }
     projected = liftoff_of(sample())
     (opens, closes) = (projected + min(edges.0, edges.1), projected + max(edges.0, edges.1))
@@ -1213,14 +1155,6 @@ type Mishap =
 
 type OutageMs = Int where 0 <= it <= 5000
 
-// Another client's order, which gets in ahead of one of the console's requests.
-table Rival | command: Str {
-  plan      | "plan T-00:04:00 00:02:00"
-  hold      | "hold"
-  resume    | "resume"
-  recycle   | "recycle top"
-}
-
 // There's one for each request in turn, and the rest get through.
 type Troubles = List<(Rival?, Mishap?)> where it.size <= 12
 
@@ -1235,7 +1169,7 @@ fn run_troubled(
     if checkpoint().at < silent_until { return "" }
     (rival, mishap) = troubles.get(seen) else (none, none)
     seen += 1
-    if rival is some(other) { _ = attempt(other.command) }
+    if rival is some(other) { _ = act(other.action) }
     match mishap else return forward(request) {
       :lost_request => {}
       :lost_reply => _ = forward(request)
@@ -1341,7 +1275,7 @@ test "whatever becomes of an order, the console warns once if any status had the
       }
 
       is_clock_off = turn.is_clock_off
-      if turn.rival is some(other) { _ = attempt(other.command) }
+      if turn.rival is some(other) { _ = act(other.action) }
       if is_clock_off and not is_order(request) { was_told = true }
       forward(request)
     })

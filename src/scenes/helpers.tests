@@ -4,13 +4,14 @@ import codec
 import sha256
 import sim
 import server/scenarios {
-  checkpoint, close, power_loss, run_command, start, udp_connect_to, udp_listen_at, wait,
-  write_bytes,
+  checkpoint, close, move_clock, power_loss, run_command, start, udp_connect_to, udp_listen_at,
+  wait, write_bytes,
 }
 import ../console/main as console
 import ../main
 import ../notation
 import ../protocol
+import ../units
 
 // ## The server
 
@@ -207,6 +208,96 @@ pub fn with_flexible_count(aim: Str?, scene: fn()) {
     if aim is some(time) { _ = direct("aim {today(time)}") }
     scene()
   })
+}
+
+// ## Drawn actions
+
+// All that a generated test can have happen.
+pub type Action =
+  | hold
+  | resume
+  | resume_later
+  | resume_for_aim
+  | recycle
+  | aim_near
+  | aim_far
+  | drop_aim
+  | plan_soon
+  | plan_flexible
+  | plan_midway
+  | plan_last
+  | cancel_last
+  | open_window
+  | windows(WindowCount)
+  | pause
+  | crash
+  | crash_and_lose_an_hour
+
+pub type WindowCount = Int where 0 <= it <= 192  // No more fit in a request.
+
+// Each test picks the actions that suit its count out of this list. A `where` on Action would do
+// that too, but long lists would then seldom be drawn.
+pub type Actions = List<Action> where it.size <= 20
+
+// Takes up to ten that suit `start_running`. Their holds come within seconds, and their aim and
+// window are near its liftoff.
+pub fn for_short_count(drawn: Actions) -> List<Action> {
+  suited = drawn.filter(action => match action {
+    :hold | :resume | :resume_for_aim | :recycle | :aim_near | :drop_aim | :open_window => true
+    :plan_soon | :plan_flexible | :pause | :crash | :crash_and_lose_an_hour => true
+    else => false
+  })
+
+  copy suited.first_items(10)
+}
+
+// Another client's order, which gets in ahead of one of the console's requests.
+pub table Rival | action: Action {
+  plan          | :plan_midway
+  hold          | :hold
+  resume        | :resume
+  recycle       | :recycle
+}
+
+// Returns the server's answer, if the action is an order.
+pub fn act(action: Action, milestone: Str = "top") -> Text? {
+  command: Text = match action {
+    :hold => "hold"
+    :resume => "resume"
+    :resume_later => "resume {instant(checkpoint().at + 3000)}"
+    :resume_for_aim => "resume aim"
+    :recycle => "recycle {milestone}"
+    :aim_near => "aim {instant(time_of(sample()) + 603_000)}"
+    :aim_far => "aim {instant(units.last_instant)}"
+    :drop_aim => "aim none"
+    :plan_soon => "plan T-00:09:58 00:00:02"
+    :plan_flexible => "plan T-00:09:59 00:00:02 00:00:01 00:00:04"
+    :plan_midway => "plan T-00:04:00 00:02:00"
+    :plan_last => "plan T-00:00:05 00:02:00"
+    :cancel_last => "cancel T-00:00:05"
+    :open_window => "windows {instant(0)}/{instant(checkpoint().at + 603_000)}"
+    :windows(number) => windows_command(number)
+    :pause => {
+      wait(3s)
+      return none
+    }
+    :crash => {
+      restart_after_power_cut()
+      return none
+    }
+    :crash_and_lose_an_hour => {
+      power_loss()
+      move_clock(-1h)
+      start([])
+      return none
+    }
+  }
+
+  answer = attempt(command)
+
+  // Nothing in the tests that draw these is a reason to refuse them.
+  if action is :aim_near | :drop_aim | :open_window { expect answer.starts_with("ok") }
+  answer
 }
 
 // ## The console
