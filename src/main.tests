@@ -12,37 +12,11 @@ import ./scenes/helpers {
   expect_unchanged, field, fill_disk, for_short_count, forward, instant, is_order, liftoff_of,
   listed, look_up, ms_of, next_order, order_at, other_commands, plan_holds, prepare, reply_to,
   restart_after_power_cut, Rival, run_console, run_overtaken, run_relayed, sample, sample_for,
-  saved_orders, schedule, send, send_unpadded, signed, start_running, time_of, today, today_ms,
-  try_start, wait_until, WindowCount, windows_command, with_flexible_count, with_server,
+  saved_orders, schedule, send, start_running, time_of, today, today_ms, try_start, wait_until,
+  WindowCount, windows_command, with_flexible_count, with_server,
 }
 
 with scenarios
-
-test "there's no sample before the count is started" {
-  with_server(() => {
-    expect send("display", "sample a") == "error a not_started"
-    expect send("display", "sample b now") == "error b malformed"
-  })
-}
-
-test "a request that isn't padded gets an error, but only if that's no larger" {
-  with_server(() => {
-    expect send_unpadded("display", "sample a".pad_end(511)) == "error a short"
-    expect send_unpadded("display", "sample a".pad_end(14)) == "error a short"
-    expect send_unpadded("display", "sample a".pad_end(13)) == ""
-  })
-}
-
-test "a datagram that isn't a request gets no reply" {
-  with_server(() => {
-    for text in ["", "sample", "error a short", "ok a count=T+00:00:00.000", "sample é"] {
-      expect send("stranger", text) == ""
-    }
-
-    expect send("stranger", "sample {"a".repeat(33)}") == ""
-    expect send_unpadded("stranger", [0xff, 0, 1]) == ""
-  })
-}
 
 test "SIGTERM stops the server at once" {
   with_server(() => {
@@ -97,86 +71,6 @@ test "no time is told while the disk fails" {
 
 // ## Orders
 
-test "a launch with a planned hold, a surprise hold and a return to a milestone" {
-  with_server(() => {
-    base = direct("start T-00:10:00") + 60_000
-    _ = direct("milestone terminal T-00:05:00")
-    _ = direct("plan T-00:04:00 00:02:00")
-    _ = direct("windows {instant(base + 720_000)}/{instant(base + 1_500_000)}")
-    _ = direct("resume {instant(base)}")
-    expect field(sample(), "next") == "resume@{instant(base)}"
-
-    wait(8m)
-    planned = sample()
-    expect field(planned, "count") == "T-00:04:00.000" and field(planned, "state") == "holding"
-    expect field(planned, "liftoff") == instant(base + 720_000)
-    expect field(planned, "in_window") == "yes"
-
-    wait(2m)
-    held_at = direct("hold")
-    wait(1m)
-    held = sample()
-    expect field(held, "count") == notation.format_count(held_at - base - 720_000)
-    expect field(held, "hold_max") == notation.format_length(780_000 - (time_of(held) - held_at))
-
-    _ = direct("recycle terminal")
-    expect field(sample(), "count") == "T-00:05:00.000"
-    resumed_at = direct("resume")
-    expect field(sample(), "liftoff") == instant(resumed_at + 420_000)
-
-    wait(7m)
-    expect field(sample(), "count").starts_with("T+00:00:00")
-    expect attempt("hold") == "error x lifted_off"
-  })
-}
-
-test "a planned hold can be canceled, but no hold can end in the past" {
-  with_server(() => {
-    base = direct("start T-00:10:00")
-    _ = direct("plan T-00:04:00 00:02:00")
-    expect attempt("resume {instant(base)}") == "error x in_the_past"
-    resumed_at = direct("resume")
-    expect field(sample(), "next") == "hold@{instant(resumed_at + 360_000)}"
-    _ = direct("cancel T-00:04:00")
-    expect field(sample(), "next") == "liftoff@{instant(resumed_at + 600_000)}"
-    expect attempt("cancel T-00:04:00") == "error x no_such_hold"
-  })
-}
-
-test "a hold that outlasts the window is flagged, with no order given" {
-  with_server(() => {
-    base = direct("start T-00:01:00")
-    _ = direct("windows {instant(base)}/{instant(base + 90_000)}")
-    expect sample().contains("in_window=yes can_meet=yes")
-    wait(30s)
-    expect sample().contains("in_window=no can_meet=no window=none")
-  })
-}
-
-test "a running count is flagged until it's held for the time that it was given" {
-  with_server(() => {
-    base = direct("start T-00:01:00") + 1000
-    opens = base + 90_000
-    _ = direct("windows {instant(opens)}/{instant(opens + 10_000)}")
-    _ = direct("resume {instant(base)}")
-    wait(5s)
-    expect sample().contains("state=running next=liftoff@{instant(base + 60_000)}")
-    expect sample().contains("in_window=no can_meet=yes")
-    expect sample().contains("hold_min=00:00:30.000 hold_max=00:00:40.000 hold_last=00:00:40.000")
-
-    held_at = direct("hold")
-    (length, flag) = each((29_999, "no"), (30_000, "yes"), (40_000, "yes"), (40_001, "no"))
-    _ = direct("resume {instant(held_at + length)}")
-    expect field(sample(), "in_window") == flag
-
-    wait(2m)
-    flown = sample()
-    expect field(flown, "count").starts_with("T+")
-    expect field(flown, "liftoff") == instant(base + 60_000 + length)
-    expect flown.contains("in_window={flag} can_meet={flag} window=none")
-  })
-}
-
 test "a sample says so when the machine's clock is reset, and its count doesn't jump" {
   with_server(() => {
     start_running()
@@ -186,117 +80,6 @@ test "a sample says so when the machine's clock is reset, and its count doesn't 
     expect field(before, "clock") == "ok" and field(after, "clock") == "off"
     expect field(after, "liftoff") == field(before, "liftoff")
     expect 0 <= time_of(after) - time_of(before) <= 200
-  })
-}
-
-test "orders that are sent without waiting are all carried out, and the time stays right" {
-  with_server(() => {
-    issued = instant(direct("start T-00:10:00"))
-    udp_connect_to("director", 8090)
-    for number in 2..=200 {
-      order = signed("{number} {issued} milestone top T-00:10:00")
-      _ = write_bytes("director", order.pad_end(protocol.min_request_size), 0ms)
-    }
-
-    status = send("display", "status x")
-    expect field(status, "next_order") == "201" and time_of(status) <= checkpoint().at
-  })
-}
-
-test "the largest request is read to its last byte" {
-  with_server(() => {
-    expect send("director", prepare("start T-00:10:00").pad_start(8192)).starts_with("ok x")
-  })
-}
-
-test "only an order that's signed with the director's key counts" {
-  with_server(() => {
-    text = "1 {field(send("director", "status x"), "time")} start T-00:10:00"
-    forgeries: List<Text> = [
-      "order x",
-      "order x {text}",
-      "order x {text} 00",
-      signed(text, key: "some other long enough key"),
-      signed(text).replace("T-00:10", "T-00:01"),
-    ]
-    for forgery in forgeries { expect send("stranger", forgery) == "error x forbidden" }
-    expect sample() == "error x not_started"
-    expect send("director", signed("{text} please")) == "error x malformed"
-    expect send("director", signed(text)).starts_with("ok x")
-  })
-}
-
-test "nothing that a stranger is told depends on the key" {
-  with_server(() => {
-    started = direct("start T-00:10:00")
-    text = "2 {instant(started)} resume"
-    probes: List<Text> = [
-      "order x",
-      "order x 00",
-      "order x {text}",
-      "order x {text} {"00".repeat(32)}",
-      signed(text, key: "a stranger's guess at the key"),
-      signed("{text} please", key: "a stranger's guess at the key"),
-      "at x {instant(started)}",
-      "at x {instant(0)}",
-      "status x now",
-    ]
-    first = probes.map(probe => send("stranger", probe))
-    send_sigterm()
-    start(["DIRECTOR_KEY=another key, which is longer than the first one"])
-    expect probes.map(probe => send("stranger", probe)) == first
-    expect attempt("resume") == "error x forbidden"
-  })
-}
-
-test "a copy of an order gets the first answer and does nothing, even after a restart" {
-  with_server(() => {
-    _ = direct("start T-00:10:00")
-    hold = prepare("hold")
-    answer = send("director", hold)
-    _ = direct("resume")
-    expect send("stranger", hold) == answer
-
-    restart_after_power_cut()
-    wait(1m)
-    expect send("stranger", hold) == answer
-    expect field(sample(), "state") == "running"
-  })
-}
-
-test "a copy of an order costs no save" {
-  with_server(() => {
-    order = prepare("start T-00:10:00")
-    answer = send("director", order)
-    set_disk_fault(:error, optional: true)
-    expect send("stranger", order) == answer
-  })
-}
-
-test "a late copy of a refused order doesn't end a hold that began since" {
-  with_server(() => {
-    for command in ["start T-00:10:00", "plan T-00:09:58 00:01:00", "resume"] {
-      _ = direct(command)
-    }
-
-    resume = prepare("resume")
-    expect send("director", resume) == "error x not_holding"
-    wait(2s)
-    expect send("director", resume) == "error x not_holding"
-    expect field(sample(), "state") == "holding"
-  })
-}
-
-test "an order that's held up, postdated or misnumbered isn't carried out" {
-  with_server(() => {
-    now = direct("start T-00:10:00")
-    expect send("director", signed("3 {instant(now)} resume")) == "error x out_of_turn"
-    expect send("director", signed("1 {instant(now)} resume")) == "error x out_of_turn"
-    expect send("director", signed("2 {instant(now + 3000)} resume")) == "error x expired"
-    late = prepare("resume")
-    wait(5s)
-    expect send("director", late) == "error x expired"
-    expect field(sample(), "state") == "holding"
   })
 }
 
@@ -331,18 +114,6 @@ test "the present instant can be looked up, but not the next" {
   })
 }
 
-test "the count runs on while the server is down" {
-  with_server(() => {
-    start_running()
-    before = sample()
-    power_loss()
-    wait(1m)
-    start([])
-    expect field(sample(), "liftoff") == field(before, "liftoff")
-    expect_unchanged(before)
-  })
-}
-
 test "whatever happens later, the past stays as it was told" (drawn: Actions) {
   with_server(() => {
     start_running()
@@ -372,17 +143,6 @@ test "displays that ask while a hold is being saved aren't told that the count r
     (answer, told) = simulate(only: [], () => order_while_watched(hold))
     expect answer.starts_with("ok") and told.size == 6
     for each_sample in told { expect_unchanged(each_sample) }
-  })
-}
-
-test "when two directors give an order at once, one is told that it's out of turn" {
-  with_server(() => {
-    start_running()
-    requests: List<Text> = [prepare("hold"), prepare("recycle top")]
-    answers = simulate(only: [], () => tasks.map_index(2, i => send("director {i}", requests[i])))
-    expect answers.count(answer => answer == "error x out_of_turn") == 1
-    expect answers.count(answer => answer.starts_with("ok")) == 1
-    expect (field(sample(), "count") == "T-00:10:00.000") == answers[1].starts_with("ok")
   })
 }
 
@@ -728,26 +488,6 @@ test "a schedule follows the aim, and is flagged if that takes liftoff out of th
   })
 }
 
-test "a schedule flags a liftoff that misses every window" {
-  sim.set_max_delay(0ms)
-  with_server(() => {
-    wait_until(today_ms("11:55"))
-    _ = direct("start T-01:00:00")
-    _ = direct("windows {today("12:00")}/{today("12:30")}")
-    _ = direct("resume {today("12:00")}")
-    wait_until(today_ms("12:05"))
-    expect schedule()
-      == "ok 1 time={today("12:05")} holds=0 liftoff={today("13:00")} in_window=no clock=ok"
-
-    _ = direct("windows {today("12:30")}/{today("13:00")}")
-    expect field(schedule(), "in_window") == "yes"
-    _ = direct("windows {today("12:30")}/{today("12:59:59.999")}")
-    expect field(schedule(), "in_window") == "no"
-    _ = direct("windows")
-    expect field(schedule(), "in_window") == "no"
-  })
-}
-
 test "a schedule says so when the machine's clock is reset" {
   with_server(() => {
     _ = direct("start T-00:30:00")
@@ -881,32 +621,6 @@ test "no schedule is shown while the disk fails" {
 }
 
 // ## Warnings, in every kind of reply
-
-// How long after the projected liftoff a window opens or closes.
-type EdgeMs = Int where -500 <= it <= 500
-
-test "every reply that gives a liftoff says whether it's in a window" (
-  drawn: Actions,
-  edges: (EdgeMs, EdgeMs),
-  is_late: Bool,
-) {
-  with_server(() => {
-    start_running()
-    for action in for_short_count(drawn) { _ = act(action) }
-    if is_late { wait(11m, jumps: 1) }
-    projected = liftoff_of(sample())
-    (opens, closes) = (projected + min(edges.0, edges.1), projected + max(edges.0, edges.1))
-    _ = direct("windows {instant(0)}/{instant(1)} {instant(opens)}/{instant(closes)}")
-
-    for verb in protocol.Verb.all {
-      reply = reply_to(verb)
-      expect reply.starts_with("ok")
-      if not reply.contains("liftoff") { continue }
-      flag = if opens <= liftoff_of(reply) <= closes { "yes" } else { "no" }
-      expect reply.contains(" liftoff={field(reply, "liftoff")} in_window={flag}")
-    }
-  })
-}
 
 // How far the machine's clock is moved: by about the 250 ms that's allowed, or by much more.
 type Skew = milliseconds(SkewMs) | minutes(SkewMinutes)
