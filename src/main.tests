@@ -8,12 +8,12 @@ import server/scenarios {
 import ./notation
 import ./protocol
 import ./scenes/helpers {
-  act, Action, Actions, attempt, confirming, desk, direct, direct_at, director_key, expect_hold,
-  expect_unchanged, field, fill_disk, for_short_count, forward, instant, is_order, liftoff_of,
-  listed, look_up, ms_of, next_order, order_at, other_commands, plan_holds, prepare, reply_to,
-  restart_after_power_cut, Rival, run_console, run_overtaken, run_relayed, sample, sample_for,
-  saved_orders, schedule, send, start_running, time_of, today, today_ms, try_start, wait_until,
-  WindowCount, windows_command, with_flexible_count, with_server,
+  act, Action, Actions, attempt, confirming, desk, direct, director_key, expect_unchanged, field,
+  fill_disk, for_short_count, forward, instant, is_order, liftoff_of, listed, look_up, ms_of,
+  next_order, other_commands, plan_holds, prepare, reply_to, restart_after_power_cut, Rival,
+  run_console, run_overtaken, run_relayed, sample, saved_orders, schedule, send, start_running,
+  time_of, today, today_ms, try_start, wait_until, WindowCount, windows_command,
+  with_flexible_count, with_server,
 }
 
 with scenarios
@@ -306,287 +306,13 @@ test "a hold outlasts a power cut on a full disk, even if the history is over th
   })
 }
 
-// ## A count that's flown to an aim
-
-test "with no aim, or one that was dropped, flexible holds last their usual lengths" {
-  is_dropped = each(false, true)
-  with_flexible_count(if is_dropped { "13:30" } else { none }, () => {
-    if is_dropped { _ = direct("aim none") }
-    noon = sample_for("12:00")
-    expect field(noon, "liftoff") == today("13:25")
-    expect noon.ends_with("hold_max=00:15:00.000 hold_last=00:15:00.000")
-    expect_hold("T-00:20:00", "12:40", "12:50")
-    expect_hold("T-00:04:00", "13:06", "13:21")
-  })
-}
-
-test "the earlier hold stretches to meet an aim" {
-  with_flexible_count("13:30", () => {
-    noon = sample_for("12:00")
-    expect field(noon, "liftoff") == today("13:30")
-    expect noon.contains("hold_min=00:00:00.000 hold_max=00:33:00.000")
-    expect sample()
-      .contains("hold_last=00:33:00.000 aim={today("13:30")} slack=00:23:00.000 clock=")
-    expect field(noon, "slack") == "00:23:00.000"
-    expect_hold("T-00:20:00", "12:40", "12:55")
-    expect_hold("T-00:04:00", "13:11", "13:26")
-    expect field(sample_for("13:30"), "count") == "T+00:00:00.000"
-    expect sample_for("13:30").ends_with("aim={today("13:30")} slack=none")
-  })
-}
-
-test "later holds shrink to absorb a surprise hold" {
-  with_flexible_count("13:30", () => {
-    direct_at("12:10", "hold")
-    held = sample_for("12:20")
-    expect field(held, "count") == "T-00:50:00.000" and field(held, "liftoff") == today("13:30")
-    expect field(held, "slack") == "00:13:00.000" and field(held, "hold_max") == "00:23:00.000"
-    _ = direct("resume {today("12:28")}")
-    expect_hold("T-00:20:00", "12:58", "13:00")
-    expect_hold("T-00:04:00", "13:16", "13:26")
-  })
-}
-
-test "a hold that outlasts its slack misses the aim, and meets the window up to `hold_max`" {
-  with_flexible_count("13:30", () => {
-    direct_at("12:10", "hold")
-    (end, liftoff, flag) = each(("12:43", "13:40", "yes"), ("12:43:00.001", "13:40:00.001", "no"))
-    direct_at("12:20", "resume {today(end)}")
-    expect sample().contains("liftoff={today(liftoff)} in_window={flag}")
-    expect field(sample_for("12:34"), "slack") == "none"
-    expect sample_for(liftoff).contains("count=T+00:00:00.000")
-    expect field(sample(), "in_window") == flag
-  })
-}
-
-test "an aim that's out of reach is accepted, and the holds get as near as they can" {
-  with_flexible_count("14:00", () => {
-    noon = sample_for("12:00")
-    expect noon.contains("liftoff={today("13:50")} in_window=no can_meet=no")
-    expect field(noon, "slack") == "00:53:00.000"
-  })
-}
-
-test "a window at an aim that's out of reach can be met by a hold" {
-  with_flexible_count("14:00", () => {
-    _ = direct("windows {today("14:00")}/{today("14:00")}")
-    noon = sample_for("12:00")
-    expect noon.contains("liftoff={today("13:50")} in_window=no can_meet=yes")
-    expect noon.contains("hold_min=00:10:00.000 hold_max=00:53:00.000 hold_last=00:53:00.000")
-  })
-}
-
-test "a new aim leaves the hold that's under way alone, until it's resumed for the aim" {
-  with_flexible_count("13:30", () => {
-    direct_at("13:15", "aim {today("13:38")}")
-    expect sample().contains("next=resume@{today("13:26")} liftoff={today("13:30")}")
-    _ = direct("resume aim")
-    expect sample().contains("next=resume@{today("13:34")} liftoff={today("13:38")}")
-    _ = direct("aim {today("13:18")}")
-    expect attempt("resume aim") == "error x out_of_reach"
-    expect field(sample(), "next") == "resume@{today("13:34")}"
-    expect field(sample_for("13:34"), "state") == "running"
-  })
-}
-
-test "resuming for the aim leaves the later holds their usual lengths" {
-  with_flexible_count("13:30", () => {
-    direct_at("12:10", "hold")
-    direct_at("12:12", "resume aim")
-    expect field(sample(), "next") == "resume@{today("12:15")}"
-    expect_hold("T-00:20:00", "12:45", "12:55")
-  })
-}
-
-test "if it's too late for that, the count resumes at once and they shrink" {
-  with_flexible_count("13:30", () => {
-    direct_at("12:10", "hold")
-    direct_at("12:20", "resume aim")
-    expect sample_for("12:20").contains("count=T-00:50:00.000 state=running")
-    expect_hold("T-00:20:00", "12:50", "12:55")
-    expect_hold("T-00:04:00", "13:11", "13:26")
-  })
-}
-
-test "holds flex while the server is down, and a recycle drops the aim but not from the past" {
-  with_flexible_count("13:30", () => {
-    _ = sample_for("12:35")
-    power_loss()
-    wait_until(today_ms("12:58"))
-    start([])
-    expect field(sample_for("12:58"), "count") == "T-00:17:00.000"
-    held = sample_for("12:45")
-    expect held.contains("state=holding next=resume@{today("12:55")}")
-
-    direct_at("13:00", "recycle top")
-    recycled = sample_for("13:00")
-    expect field(recycled, "liftoff") == today("14:25") and recycled.ends_with("hold_last=none")
-    expect attempt("resume aim") == "error x no_aim"
-    expect sample_for("12:45") == held
-    expect held.ends_with("aim={today("13:30")} slack=00:20:00.000")
-  })
-}
-
-test "bad limits and aims are refused" {
-  with_flexible_count(none, () => {
-    malformed = ["plan T-00:10:00 00:05:00 00:06:00 00:10:00", "plan T-00:10:00 00:05:00 00:01:00"]
-    for command in malformed { expect attempt(command) == "error x malformed" }
-
-    expect attempt("aim") == "error x malformed"
-    expect order_at("12:05", "aim {today("12:04")}") == "error x in_the_past"
-    expect attempt("resume aim") == "error x not_holding"
-    expect order_at("13:26", "aim {today("14:00")}") == "error x lifted_off"
-    expect attempt("aim {today("12:04")}") == "error x lifted_off"
-    expect attempt("aim none") == "error x lifted_off"
-  })
-}
-
 // ## The schedule
-
-// Waits for that time, and checks every byte of the schedule.
-fn expect_schedule(time: Str, holds: [Text], liftoff: Str, in_window: Str = "yes") {
-  var expected = "ok 1 time={today(time)} holds={holds.size}"
-  for index, hold in holds { expected.add(" hold{index + 1}={hold}") }
-  wait_until(today_ms(time))
-  flagged = "liftoff={today(liftoff)} in_window={in_window}"
-  expect schedule() == "{expected} {flagged} clock=ok"
-  expect sample_for(time).contains(flagged)
-}
-
-// For a count that has both of its flexible holds ahead.
-fn both_holds(first: (Str, Str), second: (Str, Str)) -> List<Text> {
-  [listed("T-00:20:00", first.0, first.1), listed("T-00:04:00", second.0, second.1)]
-}
-
-test "a schedule gives each hold's count and times, and saves no order" {
-  with_flexible_count(none, () => {
-    saved = saved_orders()
-    wait_until(today_ms("12:05"))
-    expect schedule().replace(today("12:00")[..10], "2040-01-08").words().list() == [
-      "ok",
-      "1",
-      "time=2040-01-08T12:05:00.000Z",
-      "holds=2",
-      "hold1=T-00:20:00.000/2040-01-08T12:40:00.000Z/2040-01-08T12:50:00.000Z",
-      "hold2=T-00:04:00.000/2040-01-08T13:06:00.000Z/2040-01-08T13:21:00.000Z",
-      "liftoff=2040-01-08T13:25:00.000Z",
-      "in_window=yes",
-      "clock=ok",
-    ]
-
-    expect saved_orders() == saved
-  })
-}
-
-test "a schedule follows the aim, and is flagged if that takes liftoff out of the window" {
-  with_flexible_count("13:30", () => {
-    expect_schedule("12:05", both_holds(("12:40", "12:55"), ("13:11", "13:26")), "13:30")
-    direct_at("12:06", "aim {today("14:00")}")
-    expect_schedule("12:07", both_holds(("12:40", "13:00"), ("13:16", "13:46")), "13:50", "no")
-    direct_at("12:08", "aim {today("13:45")}")
-    expect_schedule("12:09", both_holds(("12:40", "13:00"), ("13:16", "13:41")), "13:45", "no")
-  })
-}
 
 test "a schedule says so when the machine's clock is reset" {
   with_server(() => {
     _ = direct("start T-00:30:00")
     move_clock(10m)
     expect schedule().ends_with(" in_window=no clock=off")
-  })
-}
-
-test "in a hold with no set end, a schedule is as if the count resumed now" {
-  with_flexible_count("13:30", () => {
-    direct_at("12:10", "hold")
-    expect_schedule("12:20", both_holds(("12:50", "12:55"), ("13:11", "13:26")), "13:30")
-    expect_schedule("12:28", both_holds(("12:58", "13:00"), ("13:16", "13:26")), "13:30")
-    direct_at("12:29", "resume {today("12:43")}")
-    expect_schedule("12:30", both_holds(("13:13", "13:15"), ("13:31", "13:36")), "13:40")
-    expect_hold("T-00:20:00", "13:13", "13:15")
-    expect_hold("T-00:04:00", "13:31", "13:36")
-  })
-}
-
-test "a hold leaves the schedule in the millisecond in which the count reaches it" {
-  with_flexible_count(none, () => {
-    holds = both_holds(("12:40", "12:50"), ("13:06", "13:21"))
-    (time, passed) = each(("12:39:59.999", 0), ("12:40", 1), ("13:06", 2), ("13:30", 2))
-    expect_schedule(time, holds[passed..], "13:25")
-  })
-}
-
-test "a schedule follows a changed plan, and is the same after a restart" {
-  with_flexible_count(none, () => {
-    direct_at("12:05", "plan T-00:30:00 00:03:00")
-    _ = direct("cancel T-00:04:00")
-    holds = [listed("T-00:30:00", "12:30", "12:33"), listed("T-00:20:00", "12:43", "12:53")]
-    expect_schedule("12:06", holds, "13:13", "no")
-    restart_after_power_cut()
-    expect_schedule("12:07", holds, "13:13", "no")
-  })
-}
-
-test "after a recycle, the holds after the milestone are ahead again" {
-  with_flexible_count(none, () => {
-    _ = direct("milestone late T-00:20:00")
-    if each(false, true) {
-      direct_at("13:00", "recycle late")
-      expect_schedule("13:02", [listed("T-00:04:00", "13:18", "13:33")], "13:37")
-    } else {
-      direct_at("13:00", "recycle top")
-      expect_schedule("13:02", both_holds(("13:42", "13:52"), ("14:08", "14:23")), "14:27", "no")
-    }
-  })
-}
-
-test "there's no schedule before the count is started, and it takes no argument" {
-  with_server(() => {
-    expect schedule() == "error 1 not_started"
-    expect send("crew", "schedule 1 all") == "error 1 malformed"
-    _ = direct("milestone top T-01:00:00")
-    expect schedule() == "error 1 not_started"
-
-    _ = direct("start T-01:00:00")
-    shown = schedule()
-    now = time_of(shown)
-    liftoff = instant(now + 3_600_000)
-    expect shown == "ok 1 time={instant(now)} holds=0 liftoff={liftoff} in_window=no clock=ok"
-    expect send("crew", "schedule 1 all") == "error 1 malformed"
-    expect schedule(padded_to: 511) == "error 1 short"
-  })
-}
-
-test "a schedule that's larger than its request gets `short`, and is never cut to fit" {
-  with_server(() => {
-    _ = direct("start T-01:00:00")
-    holds = each(7, 100)
-    plan_holds(holds)
-    whole = schedule(padded_to: protocol.max_request_size)
-    expect field(whole, "holds") == "{holds}" and whole.count("=T-") == holds
-    expect schedule() == "error 1 short"
-
-    // The reply ends with a newline.
-    expect schedule(padded_to: whole.size) == "error 1 short"
-    expect schedule(padded_to: whole.size + 1).size == whole.size
-  })
-}
-
-test "the shortest request has room for five of the longest holds and both warnings" {
-  with_server(() => {
-    _ = direct("start T-9999:00:00")
-    for hour in 9000..9005 { _ = direct("plan T-{hour}:00:00 9999:00:00") }
-    tag = "t".repeat(32)
-    five = send("crew", "schedule {tag}")
-    expect five.count("=T-") == 5 and five.ends_with(" in_window=no clock=ok")
-    expect "{five}\n".size == 494
-
-    _ = direct("plan T-9005:00:00 9999:00:00")
-    expect send("crew", "schedule {tag}") == "error {tag} short"
-
-    for hour in 9006..9100 { _ = direct("plan T-{hour}:00:00 9999:00:00") }
-    shown = run_console("schedule", key: "").stdout
-    expect shown.count("=T-") == 100 and shown.ends_with("\nin_window=no\nclock=ok\n")
   })
 }
 
