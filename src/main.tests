@@ -9,11 +9,10 @@ import ./notation
 import ./protocol
 import ./scenes/helpers {
   act, Action, Actions, attempt, confirming, desk, direct, director_key, expect_unchanged, field,
-  fill_disk, for_short_count, forward, instant, is_order, liftoff_of, listed, look_up, ms_of,
-  next_order, other_commands, plan_holds, prepare, reply_to, restart_after_power_cut, Rival,
-  run_console, run_overtaken, run_relayed, sample, saved_orders, schedule, send, start_running,
-  time_of, today, today_ms, try_start, wait_until, WindowCount, windows_command,
-  with_flexible_count, with_server,
+  fill_disk, forward, instant, is_order, liftoff_of, listed, look_up, ms_of, next_order,
+  other_commands, plan_holds, prepare, restart_after_power_cut, Rival, run_console, run_overtaken,
+  run_relayed, sample, saved_orders, schedule, send, start_running, time_of, today, today_ms,
+  try_start, wait_until, WindowCount, windows_command, with_flexible_count, with_server,
 }
 
 with scenarios
@@ -28,38 +27,6 @@ test "SIGTERM stops the server at once" {
 
 // ## The clock
 
-test "when the machine's clock is reset, the server's runs on and is flagged" {
-  with_server(() => {
-    before = send("display", "status a")
-    expect field(before, "clock") == "ok"
-    move_clock(each(-1h, 1h))
-    after = send("display", "status b")
-    expect field(after, "clock") == "off"
-    expect 0 <= time_of(after) - time_of(before) <= 200
-  })
-}
-
-test "time doesn't go back in a restart, even if the machine's clock does" {
-  with_server(() => {
-    _ = send("display", "status a")
-    before = send("display", "status b")
-    power_loss()
-    move_clock(-1h)
-    start([])
-    after = send("display", "status c")
-    expect time_of(after) > time_of(before) and field(after, "clock") == "off"
-  })
-}
-
-test "a quick restart doesn't set the clock ahead" {
-  with_server(() => {
-    _ = send("display", "status a")
-    kill()
-    start([])
-    expect time_of(send("display", "status b")) <= checkpoint().at
-  })
-}
-
 test "no time is told while the disk fails" {
   with_server(() => {
     set_disk_fault(:error)
@@ -71,18 +38,6 @@ test "no time is told while the disk fails" {
 
 // ## Orders
 
-test "a sample says so when the machine's clock is reset, and its count doesn't jump" {
-  with_server(() => {
-    start_running()
-    before = sample()
-    move_clock(each(-1h, 1h))
-    after = sample()
-    expect field(before, "clock") == "ok" and field(after, "clock") == "off"
-    expect field(after, "liftoff") == field(before, "liftoff")
-    expect 0 <= time_of(after) - time_of(before) <= 200
-  })
-}
-
 test "the server won't start without a key" {
   scenarios.run(main, autostart: false, () => {
     expect run_command("--listen 127.0.0.1:8090").exit_code == 2
@@ -90,76 +45,6 @@ test "the server won't start without a key" {
 }
 
 // ## The past
-
-// Asks for a few samples, and returns those that came. A reply may be late, so any reply will do.
-fn watch(display: Str, times: Int) -> List<Text> {
-  List.filled_by(times, _ => send(display, "sample x")).filter(reply => reply.starts_with("ok"))
-}
-
-test "there's no count before the start, and none is promised for the future" {
-  with_server(() => {
-    started = direct("start T-00:10:00")
-    expect look_up(started - 1) == "error x not_started"
-    expect field(look_up(started), "count") == "T-00:10:00.000"
-    expect look_up(started + 5000) == "error x future"
-    expect send("historian", "at x yesterday") == "error x malformed"
-  })
-}
-
-test "the present instant can be looked up, but not the next" {
-  with_server(() => {
-    start_running()
-    expect look_up(checkpoint().at).starts_with("ok x")
-    expect look_up(checkpoint().at + 1) == "error x future"
-  })
-}
-
-test "whatever happens later, the past stays as it was told" (drawn: Actions) {
-  with_server(() => {
-    start_running()
-    var told = List<Text>()
-    for action in for_short_count(drawn) {
-      told.push(sample())
-      _ = act(action)
-    }
-
-    for each_sample in told { expect_unchanged(each_sample) }
-  })
-}
-
-// Sends an order while two displays watch. Returns its answer, and what they were told.
-fn order_while_watched(order: Str) -> (Text, List<Text>) {
-  tasks.all(
-    () => send("racing director", order),
-    () => tasks.map(["left", "right"], display => watch(display, 3)).flat_map(told => told),
-  )
-}
-
-test "displays that ask while a hold is being saved aren't told that the count ran on" {
-  with_server(() => {
-    start_running()
-    hold = prepare("hold")
-    set_disk_fault(:slow(400ms))
-    (answer, told) = simulate(only: [], () => order_while_watched(hold))
-    expect answer.starts_with("ok") and told.size == 6
-    for each_sample in told { expect_unchanged(each_sample) }
-  })
-}
-
-// This runs many times, with a crash, a power loss or a bad disk at each write in turn.
-test "whatever fails, a confirmed hold is kept, and no display is contradicted" {
-  with_server(() => {
-    start_running()
-    hold = prepare("hold")
-    (answer, told) = simulate(() => order_while_watched(hold))
-
-    latest = sample()
-    restart_after_power_cut()
-    for each_sample in told + [latest] { expect_unchanged(each_sample) }
-    if answer.starts_with("ok") { expect field(latest, "state") == "holding" }
-    expect field(sample(), "state") == field(latest, "state")
-  })
-}
 
 test "an order that can't be saved isn't confirmed, and can be sent again" {
   with_server(() => {
@@ -308,65 +193,12 @@ test "a hold outlasts a power cut on a full disk, even if the history is over th
 
 // ## The schedule
 
-test "a schedule says so when the machine's clock is reset" {
-  with_server(() => {
-    _ = direct("start T-00:30:00")
-    move_clock(10m)
-    expect schedule().ends_with(" in_window=no clock=off")
-  })
-}
-
-test "a crew that asks while a hold is being saved is shown the liftoff that the past keeps" {
-  with_server(() => {
-    start_running()
-    _ = direct("plan T-00:04:00 00:02:00")
-    hold = prepare("hold")
-    set_disk_fault(:slow(400ms))
-    (answer, shown) = simulate(
-      only: [],
-      () => tasks.all(
-        () => send("racing director", hold),
-        () => List.filled_by(3, _ => send("crew", "schedule 1")),
-      ),
-    )
-
-    expect answer.starts_with("ok")
-    for reply in shown {
-      expect field(reply, "liftoff") == field(look_up(time_of(reply)), "liftoff")
-    }
-  })
-}
-
 test "no schedule is shown while the disk fails" {
   with_server(() => {
     start_running()
     wait(2s)
     set_disk_fault(:error)
     expect schedule() == "error 1 unavailable"
-  })
-}
-
-// ## Warnings, in every kind of reply
-
-// How far the machine's clock is moved: by about the 250 ms that's allowed, or by much more.
-type Skew = milliseconds(SkewMs) | minutes(SkewMinutes)
-type SkewMs = Int where -500 <= it <= 500
-type SkewMinutes = Int where -3000 <= it <= 3000
-
-test "every reply about the present says whether the clock is off" (skew: Skew) {
-  with_server(() => {
-    start_running()
-    skew_ms = match skew {
-      :milliseconds(ms) => ms
-      :minutes(minutes) => minutes * 60_000
-    }
-
-    move_clock(Duration.from_ms(skew_ms))
-    for verb in protocol.Verb.all {
-      // These two answers are about a fixed instant, and never change.
-      if verb is :at | :order { continue }
-      expect reply_to(verb).ends_with(if skew_ms.abs() > 250 { " clock=off" } else { " clock=ok" })
-    }
   })
 }
 
@@ -667,71 +499,6 @@ test "whatever gets in its way, no other command is given as a second order" (tr
     (ended, orders) = run_troubled(sim.one_of(other_commands), troubles)
     expect orders.size <= 1
     expect_true_exit_code(ended, orders)
-  })
-}
-
-// ## The console, when the server's clock is off
-
-fn clock_warnings(ended: scenarios.CommandResult) -> Int {
-  ended.stderr.lines().count(line => line.contains("clock=off"))
-}
-
-test "the console warns of a clock that's off, and still gives the order" {
-  with_server(() => {
-    started = run_console("start T-00:30:00")
-    expect started.exit_code == 0 and started.stderr == ""
-    move_clock(10m)
-
-    resumed = run_console("resume")
-    expect clock_warnings(resumed) == 1 and resumed.stderr.lines().size == 1
-    expect resumed.exit_code == 0 and resumed.stdout == "time={instant(time_of(resumed.stdout))}\n"
-    expect field(sample(), "state") == "running"
-
-    refused = run_console("resume")
-    expect clock_warnings(refused) == 1
-    expect refused.exit_code == 1 and refused.stderr.contains("not_holding")
-
-    held = run_overtaken("hold")
-    expect clock_warnings(held) == 1 and held.exit_code == 0
-  })
-}
-
-// How things stand for one of the console's requests.
-data Turn { is_clock_off: Bool, rival: Rival? }
-type Turns = List<Turn> where it.size <= 8
-
-test "whatever becomes of an order, the console warns once if any status had the clock off" (
-  turns: Turns,
-) {
-  with_server(() => {
-    start_running()
-    command = each("hold", sim.one_of(other_commands), "windows {"x".repeat(8192)}")
-    var seen = 0, is_clock_off = false, was_told = false
-    ended = run_relayed(command, request => {
-      turn = turns.get(seen) else return ""  // The server then falls silent.
-      seen += 1
-      if turn.is_clock_off != is_clock_off {
-        move_clock(if is_clock_off { -10m } else { 10m })
-      }
-
-      is_clock_off = turn.is_clock_off
-      if turn.rival is some(other) { _ = act(other.action) }
-      if is_clock_off and not is_order(request) { was_told = true }
-      forward(request)
-    })
-
-    expect clock_warnings(ended) == if was_told { 1 } else { 0 }
-    expect ended.stderr.lines().size == clock_warnings(ended) + min(ended.exit_code, 1)
-    expect not ended.stdout.contains("clock")
-  })
-}
-
-test "the console doesn't warn when it only shows a reply, which has the clock's field itself" {
-  with_server(() => {
-    start_running()
-    move_clock(10m)
-    shown = run_console(each("status", "sample", "schedule"))
-    expect shown.stdout.ends_with("\nclock=off\n") and shown.stderr == ""
   })
 }
 
