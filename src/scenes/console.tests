@@ -27,6 +27,31 @@ test "the console gives orders and shows samples" {
   })
 }
 
+test "the console looks up a time with any offset, and prints it in UTC" {
+  with_server(() => {
+    started = direct("start T-00:10:00")
+    shown = run_console("at {instant(started + 7_200_000).replace("Z", "+02:00")}")
+    expect shown.exit_code == 0 and not shown.stdout.contains("clock")
+    expect shown.stdout.starts_with("time={instant(started)}\ncount=T-00:10:00.000\n")
+    expect next_order() == 2
+  })
+}
+
+test "a command line that the console or the server rejects uses up no order number" {
+  with_server(() => {
+    _ = direct("start T-00:10:00")
+    (words, exit_code, reason) = each(
+      ("at 2999-01-01T00:00:00Z", 1, "future"),
+      ("HOLD", 1, "malformed"),
+      ("order hold", 1, "malformed"),
+      ("", 2, "WORD"),
+    )
+    refused = run_console(words)
+    expect refused.exit_code == exit_code and refused.stderr.contains(reason)
+    expect next_order() == 2
+  })
+}
+
 test "the console flies a count to an aim" {
   with_server(() => {
     commands: List<Text> = [

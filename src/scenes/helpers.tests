@@ -130,7 +130,7 @@ pub fn expect_hold(count: Str, from: Str, until: Str) {
 
 // ## Orders
 
-pub fn signed(text: Str, key: Str = director_key) -> Text {
+pub fn signed(text: Str, key: [u8] = director_key) -> Text {
   "order x {text} {codec.hex(sha256.hmac_bytes(key, text))}"
 }
 

@@ -1,12 +1,13 @@
 // Who can give an order, and how each is carried out at most once.
+import codec
 import tasks
 import server/scenarios {
   checkpoint, send_sigterm, set_disk_fault, start, udp_connect_to, wait, write_bytes,
 }
 import ../protocol
 import ./helpers {
-  attempt, direct, field, instant, prepare, restart_after_power_cut, sample, send, signed,
-  start_running, time_of, with_server,
+  attempt, direct, field, instant, next_order, prepare, restart_after_power_cut, sample, send,
+  signed, start_running, time_of, with_server,
 }
 
 with scenarios
@@ -53,7 +54,32 @@ test "nothing that a stranger is told depends on the key" {
   })
 }
 
+test "a key that begins with `hex:` is decoded" {
+  with_server(() => {
+    bytes = List.filled_by(32, i => u8(i))
+    written = "hex:{codec.hex(bytes)}"
+    send_sigterm()
+    start(["DIRECTOR_KEY={written}"])
+    text = "1 {field(send("director", "status x"), "time")} start T-00:10:00"
+    expect send("director", signed(text, key: written)) == "error x forbidden"
+    expect send("director", signed(text, key: bytes)).starts_with("ok x")
+  })
+}
+
 // ## Numbers and copies
+
+test "a name of over 64 bytes is malformed, which unlike a refusal uses up no number" {
+  with_server(() => {
+    _ = direct("milestone {"é".repeat(32)} T-01:00:00")
+    for name in ["é".repeat(33), "n".repeat(65)] {
+      expect attempt("milestone {name} T-01:00:00") == "error x malformed"
+      expect next_order() == 2
+    }
+
+    expect attempt("hold") == "error x not_started"
+    expect next_order() == 3
+  })
+}
 
 test "an order that's held up, postdated or misnumbered isn't carried out" {
   with_server(() => {
