@@ -220,23 +220,14 @@ fn next_change(position: Position, holds: [Hold], now: Instant) -> Change? {
 // The count stops on `at` at the time `begins`, and runs again at `ends`.
 pub data ScheduledHold { at: Mark, begins: Int, ends: Int }
 
-pub data Schedule { time: Instant, holds: List<ScheduledHold>, liftoff: Int }
-
 // The holds that the count has yet to reach, soonest first. In a hold with no set end, their times
 // are as if the count resumed now.
-pub fn Countdown.schedule(self, now: Instant) -> Schedule {
-  claim result.time == now and result.liftoff == @read(now).liftoff
-
+pub fn Countdown.holds_ahead(self, now: Instant) -> List<ScheduledHold> {
   position = @position(now)
-  resumes = position.resumes else now
-  Schedule {
-    time: now,
-    holds: holds_ahead(Stop { count: position.count, resumes }, @holds, @aim),
-    liftoff: @liftoff_from(position.count, resumes),
-  }
+  holds_after(Stop { count: position.count, resumes: position.resumes else now }, @holds, @aim)
 }
 
-fn holds_ahead(first: Stop, holds: [Hold], aim: Instant?) -> List<ScheduledHold> {
+fn holds_after(first: Stop, holds: [Hold], aim: Instant?) -> List<ScheduledHold> {
   proved require holds.size <= max_holds
   claim pauses_of(result) == pauses(first.count, first.resumes, holds, aim)
 

@@ -148,7 +148,7 @@ test "a hold can be resumed for the aim until the slack is used up" {
 // ## The schedule
 
 fn scheduled(now: Instant) -> Text {
-  holds = with_two_holds().schedule(now).holds
+  holds = with_two_holds().holds_ahead(now)
   holds.map(hold => "{hold.at} from {hold.begins} to {hold.ends}").join(", ")
 }
 
@@ -169,9 +169,9 @@ test "a schedule can run on past the last instant that a request can name" {
 
   countdown.set_aim(0, each(none, 0, units.last_instant))
   countdown.resume(0, units.last_instant)
-  schedule = countdown.schedule(0)
-  expect schedule.liftoff == units.last_instant + (max_holds + 1) * units.max_length
-  expect schedule.holds.size == max_holds and schedule.holds.last()?.ends == schedule.liftoff - 1
+  (holds, liftoff) = (countdown.holds_ahead(0), countdown.read(0).liftoff)
+  expect liftoff == units.last_instant + (max_holds + 1) * units.max_length
+  expect holds.size == max_holds and holds.last()?.ends == liftoff - 1
 }
 
 // ## A clock that ticks
@@ -336,9 +336,7 @@ test "the countdown agrees with a clock that ticks" (steps: List<Step>) {
         aim: later.aim.map(at => Aim { at, slack: later.slack(at) }),
       }
 
-      expect countdown.schedule(later.now)
-        == Schedule { time: later.now, holds: later.holds_ahead(), liftoff: later.liftoff() }
-
+      expect countdown.holds_ahead(later.now) == later.holds_ahead()
       later.tick()
     }
   }

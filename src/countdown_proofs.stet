@@ -226,7 +226,7 @@ pub proof fn liftoff_after_a_hold_is_right(
 // A schedule has every planned hold that the count has yet to reach, in order, and no other.
 pub proof fn schedule_has_the_holds_ahead(countdown: Countdown, now: Instant) {
   spec count = countdown.read(now).count
-  spec listed = countdown.schedule(now).holds
+  spec listed = countdown.holds_ahead(now)
 
   claim listed.map(hold => Int(hold.at))
     == countdown.holds.filter(hold => hold.at > count).map(hold => Int(hold.at))
@@ -247,7 +247,7 @@ pub proof fn schedule_is_kept(countdown: Countdown, now: Instant, later: Instant
 
   spec told = countdown.read(now)
   spec then = countdown.read(later)
-  spec listed = countdown.schedule(now).holds
+  spec listed = countdown.holds_ahead(now)
   spec has_set_end = told.is_running or told.next_change is not none
   spec is_under_way = not told.is_running and later < (told.next_change?.at else later)
 
@@ -275,7 +275,8 @@ pub fn schedule_is_as_if_resumed(countdown: Countdown, now: Instant) -> Bool {
   if told.is_running or told.next_change is not none { return true }
   var resumed = copy countdown
   resumed.resume(now, now)
-  resumed.schedule(now) == countdown.schedule(now)
+  resumed.holds_ahead(now) == countdown.holds_ahead(now)
+    and resumed.read(now).liftoff == told.liftoff
 }
 
 // A ScheduledHold, with numbers of any size.

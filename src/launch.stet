@@ -1,7 +1,7 @@
 // All that decides what a display is told.
 part launch_proofs
 
-import ./countdown { Countdown, Position, Reading, Schedule }
+import ./countdown { Countdown, Position, Reading, ScheduledHold }
 import ./units { Instant }
 import ./windows { Margin, Outlook, Windows }
 
@@ -9,7 +9,7 @@ pub data Launch { countdown: Countdown, windows: Windows = [] }
 
 pub data Sample { time: Instant, reading: Reading, outlook: Outlook }
 
-pub data FlaggedSchedule { schedule: Schedule, is_in_window: Bool }
+pub data Schedule { time: Instant, holds: List<ScheduledHold>, liftoff: Int, is_in_window: Bool }
 
 pub fn Launch.with_origin(self, origin: Position) -> Launch {
   Launch { ..self, countdown: @countdown.with_origin(origin) }
@@ -25,12 +25,16 @@ pub fn Launch.sample(self, time: Instant) -> Sample {
   Sample { time, reading, outlook: windows.assess(@windows, reading) }
 }
 
-pub fn Launch.schedule(self, time: Instant) -> FlaggedSchedule {
-  claim result.schedule == @countdown.schedule(time)
-  claim result.is_in_window == windows.is_open(@windows, result.schedule.liftoff)
+pub fn Launch.schedule(self, time: Instant) -> Schedule {
+  claim result.time == time and result.holds == @countdown.holds_ahead(time)
+  claim result.liftoff == @countdown.read(time).liftoff
+  claim result.is_in_window == windows.is_open(@windows, result.liftoff)
 
-  FlaggedSchedule {
-    schedule: @countdown.schedule(time),
-    is_in_window: @sample(time).outlook.is_in_window,
+  liftoff = @countdown.read(time).liftoff
+  Schedule {
+    time,
+    holds: @countdown.holds_ahead(time),
+    liftoff,
+    is_in_window: windows.any_contains(@windows, liftoff),
   }
 }

@@ -1,6 +1,6 @@
 // Reads requests and writes replies. README.md describes both.
 import ./countdown { Aim, ScheduledHold }
-import ./launch { FlaggedSchedule, Sample }
+import ./launch { Sample, Schedule }
 import ./notation { format_count, format_instant, format_length }
 import ./windows { Margin }
 
@@ -80,14 +80,13 @@ fn format_aim(aim: Aim) -> Text {
   "aim={format_instant(aim.at)} slack={aim.slack.map(slack => format_length(slack)) else "none"}"
 }
 
-pub fn format_schedule(flagged: FlaggedSchedule) -> Text {
-  claim result.contains(if flagged.is_in_window { "in_window=yes" } else { "in_window=no" })
+pub fn format_schedule(schedule: Schedule) -> Text {
+  claim result.contains(if schedule.is_in_window { "in_window=yes" } else { "in_window=no" })
 
-  FlaggedSchedule { schedule, is_in_window } = flagged
   var fields: List<Text> = ["time={format_instant(schedule.time)}", "holds={schedule.holds.size}"]
   for index, hold in schedule.holds { fields.push(format_hold(index + 1, hold)) }
   fields.push("liftoff={format_instant(schedule.liftoff)}")
-  fields.push("in_window={yes_or_no(is_in_window)}")
+  fields.push("in_window={yes_or_no(schedule.is_in_window)}")
   proof joined_has(fields, fields.size - 1)
   fields.join(" ")
 }

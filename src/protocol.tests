@@ -1,4 +1,4 @@
-import ./countdown { Aim, Change, ChangeKind, Countdown, Hold, Reading, Schedule }
+import ./countdown { Aim, Change, ChangeKind, Countdown, Hold, Reading }
 import ./launch { Launch }
 import ./notation
 import ./units { Instant, Length, Mark }
@@ -85,8 +85,13 @@ test "the longest reply fits in the shortest request" {
 fn longest_schedule_reply(holds: Size) -> Text {
   last = units.last_instant + (countdown.max_holds + 1) * units.max_length
   hold = ScheduledHold { at: -units.max_length, begins: last, ends: last }
-  schedule = Schedule { time: units.last_instant, holds: List.filled(holds, hold), liftoff: last }
-  fields = format_schedule(FlaggedSchedule { schedule, is_in_window: true })
+  fields = format_schedule(Schedule {
+    time: units.last_instant,
+    holds: List.filled(holds, hold),
+    liftoff: last,
+    is_in_window: true,
+  })
+
   ok_reply("t".repeat(32), "{fields} {format_clock(true)}")
 }
 

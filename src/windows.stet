@@ -61,13 +61,19 @@ pub fn assess(windows: Windows, reading: Reading) -> Outlook {
     }
   }
 
-  is_in_window = windows.any(window => window.opens <= reading.liftoff <= window.closes)
+  is_in_window = any_contains(windows, reading.liftoff)
   if reading.count >= 0 {
     return Outlook { is_in_window, can_meet: is_in_window, margin: none }
   }
 
   margin = find_margin(windows, reading)
   Outlook { is_in_window, can_meet: margin is not none, margin }
+}
+
+pub fn any_contains(windows: Windows, liftoff: Int) -> Bool {
+  claim result == is_open(windows, liftoff)
+
+  windows.any(window => window.opens <= liftoff <= window.closes)
 }
 
 // Aims at the window that the projected liftoff is in, or else the next. If liftoff is after them
