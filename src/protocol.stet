@@ -1,7 +1,10 @@
 // Reads requests and writes replies. README.md describes both.
+part protocol_proofs
+
 import ./countdown { Aim, ScheduledHold }
 import ./launch { Sample, Schedule }
 import ./notation { format_count, format_instant, format_length }
+import ./units { Instant }
 import ./windows { Margin }
 
 // Every reply but a long schedule fits in this many bytes, and a request has to be padded to as
@@ -46,7 +49,7 @@ pub fn error_reply(tag: Tag, reason: Str) -> Text { "error {tag} {reason}\n" }
 
 pub fn format_sample(sample: Sample) -> Text {
   // The flag isn't lost on its way to the display.
-  claim result.contains(if sample.outlook.is_in_window { "in_window=yes" } else { "in_window=no" })
+  claim has_window_flag(result, sample.outlook.is_in_window)
 
   Sample { time, reading, outlook } = sample
   next = reading.next_change.map(change => "{change.kind.name}@{format_instant(change.at)}")
@@ -56,12 +59,12 @@ pub fn format_sample(sample: Sample) -> Text {
     "state={if reading.is_running { "running" } else { "holding" }}",
     "next={next else "none"}",
     "liftoff={format_instant(reading.liftoff)}",
-    "in_window={yes_or_no(outlook.is_in_window)}",
+    format_window_flag(outlook.is_in_window),
     "can_meet={yes_or_no(outlook.can_meet)}",
     format_margin(outlook.margin),
   ]
   if reading.aim is some(aim) { fields.push(format_aim(aim)) }
-  proof joined_has(fields, 5)  // That's `in_window`.
+  proof joined_has(fields, format_window_flag(outlook.is_in_window))
   fields.join(" ")
 }
 
@@ -81,13 +84,13 @@ fn format_aim(aim: Aim) -> Text {
 }
 
 pub fn format_schedule(schedule: Schedule) -> Text {
-  claim result.contains(if schedule.is_in_window { "in_window=yes" } else { "in_window=no" })
+  claim has_window_flag(result, schedule.is_in_window)
 
   var fields: List<Text> = ["time={format_instant(schedule.time)}", "holds={schedule.holds.size}"]
   for index, hold in schedule.holds { fields.push(format_hold(index + 1, hold)) }
   fields.push("liftoff={format_instant(schedule.liftoff)}")
-  fields.push("in_window={yes_or_no(schedule.is_in_window)}")
-  proof joined_has(fields, fields.size - 1)
+  fields.push(format_window_flag(schedule.is_in_window))
+  proof joined_has(fields, format_window_flag(schedule.is_in_window))
   fields.join(" ")
 }
 
@@ -95,24 +98,19 @@ fn format_hold(number: Int, hold: ScheduledHold) -> Text {
   "hold{number}={format_count(hold.at)}/{format_instant(hold.begins)}/{format_instant(hold.ends)}"
 }
 
-pub fn format_clock(is_off: Bool) -> Str {
-  if is_off { "clock=off" } else { "clock=ok" }
+pub fn format_status(now: Instant, next_order: Int) -> Text {
+  "time={format_instant(now)} next_order={next_order}"
 }
+
+pub fn format_confirmation(took_effect: Instant) -> Text { "time={format_instant(took_effect)}" }
+
+// Ends an answer about the present by saying whether the server's clock is off.
+pub fn with_clock(fields: Str, is_off: Bool) -> Text {
+  "{fields} clock={if is_off { "off" } else { "ok" }}"
+}
+
+fn format_window_flag(is_in_window: Bool) -> Text { "in_window={yes_or_no(is_in_window)}" }
 
 fn yes_or_no(flag: Bool) -> Str {
   if flag { "yes" } else { "no" }
-}
-
-// Where a field begins once they're joined.
-spec fn offset(fields: [Text], index: Int) -> Int {
-  if index <= 0 { 0 } else { fields.first_items(index).join(" ").size + 1 }
-}
-
-proof fn joined_has(fields: [Text], index: Int) {
-  require 0 <= index < fields.size
-
-  claim appears_at(fields.join(" "), fields[index], offset(fields, index))
-  claim fields.join(" ").contains(fields[index])
-
-  if index < fields.size - 1 { joined_has(fields[..fields.size - 1], index) }
 }

@@ -78,7 +78,7 @@ test "the longest reply fits in the shortest request" {
     },
   }
 
-  reply = ok_reply("t".repeat(32), "{format_sample(sample)} {format_clock(true)}")
+  reply = ok_reply("t".repeat(32), with_clock(format_sample(sample), is_off: true))
   expect reply.size <= min_request_size
 }
 
@@ -92,7 +92,7 @@ fn longest_schedule_reply(holds: Size) -> Text {
     is_in_window: true,
   })
 
-  ok_reply("t".repeat(32), "{fields} {format_clock(true)}")
+  ok_reply("t".repeat(32), with_clock(fields, is_off: true))
 }
 
 test "a schedule fits in as many bytes as README.md says" {

@@ -6,7 +6,7 @@ import tasks
 import server/saved_state
 import ./director
 import ./launch { Launch }
-import ./notation { format_instant }
+import ./notation
 import ./protocol { Problem, Request }
 import ./refusal { Refusal }
 import ./state { database, Outcome, State }
@@ -83,7 +83,7 @@ fn answer(key: keys.Key, request: Request) -> Text {
     (:sample, []) => {
       refuse_if_new()
       now = timekeeper.now()
-      "{sample_at(now)} {clock_field()}"
+      protocol.with_clock(sample_at(now), timekeeper.is_off())
     }
     (:at, [text]) => {
       instant = notation.parse_instant(text) else fail Problem.malformed
@@ -93,14 +93,15 @@ fn answer(key: keys.Key, request: Request) -> Text {
     (:schedule, []) => {
       refuse_if_new()
       now = timekeeper.now()
-      "{schedule_at(now)} {clock_field()}"
+      protocol.with_clock(schedule_at(now), timekeeper.is_off())
     }
     (:status, []) => {
       now = timekeeper.now()
-      "time={format_instant(now)} next_order={database.state().next_order()} {clock_field()}"
+      status = protocol.format_status(now, database.state().next_order())
+      protocol.with_clock(status, timekeeper.is_off())
     }
     (:order, words) => match obey(director.authenticate(key, words)) {
-      :carried_out(instant) => "time={format_instant(instant)}"
+      :carried_out(instant) => protocol.format_confirmation(instant)
       :refused(refusal) => fail refusal
     }
     else => fail Problem.malformed
@@ -145,7 +146,7 @@ fn sample_at(instant: Instant) -> Text {
     if saved.in_force(instant) is some(launch) {
       succeeds
         and result == protocol.format_sample(launch.sample(instant))
-        and has_window_flag(result, launch, instant)
+        and protocol.has_window_flag(result, lifts_off_in_window(launch, instant))
     } else {
       fails
     }
@@ -160,7 +161,7 @@ fn schedule_at(instant: Instant) -> Text {
     if saved.in_force(instant) is some(launch) {
       succeeds
         and result == protocol.format_schedule(launch.schedule(instant))
-        and has_window_flag(result, launch, instant)
+        and protocol.has_window_flag(result, lifts_off_in_window(launch, instant))
     } else {
       fails
     }
@@ -170,10 +171,6 @@ fn schedule_at(instant: Instant) -> Text {
   protocol.format_schedule(launch.schedule(instant))
 }
 
-// Whether the text says truly if the liftoff that's projected at that instant is in a window.
-spec fn has_window_flag(text: Str, launch: Launch, instant: Instant) -> Bool {
-  is_in_window = windows.is_open(launch.windows, launch.countdown.read(instant).liftoff)
-  text.contains(if is_in_window { "in_window=yes" } else { "in_window=no" })
+spec fn lifts_off_in_window(launch: Launch, instant: Instant) -> Bool {
+  windows.is_open(launch.windows, launch.countdown.read(instant).liftoff)
 }
-
-fn clock_field() -> Str { protocol.format_clock(timekeeper.is_off()) }
