@@ -25,10 +25,9 @@ claim never uses Udp except [Udp.listen, Udp.receive, Udp.close, talk.handle]
 // has settled.
 claim never uses saved_state.Database.change except [timekeeper.now, timekeeper.change]
 claim never uses Time.set_settled except [timekeeper.now, timekeeper.change]
-claim never uses protocol.format_sample except [talk.sample_at]
-claim never uses talk.sample_at except [talk.answer]
-claim never uses protocol.format_schedule except [talk.schedule_at]
-claim never uses talk.schedule_at except [talk.answer]
+claim never uses protocol.format_sample except [talk.describe]
+claim never uses protocol.format_schedule except [talk.describe]
+claim never uses talk.describe except [talk.answer]
 
 // The clock is only set by the function that tests for a leap.
 claim never uses range_clock.RangeClock.new except [timekeeper.start]

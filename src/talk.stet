@@ -5,7 +5,6 @@ import net
 import tasks
 import server/saved_state
 import ./director
-import ./launch { Launch }
 import ./notation
 import ./protocol { Problem, Request }
 import ./refusal { Refusal }
@@ -69,9 +68,11 @@ fn respond(key: keys.Key, request: Request, size: Size) -> Text {
 }
 
 fn answer(key: keys.Key, request: Request) -> Text {
-  // Only a settled instant is told.
-  claim before sample_at(instant) { last timekeeper.now returned now and instant <= now }
-  claim before schedule_at(instant) { last timekeeper.now returned instant }
+  // Only a settled instant is told, and a schedule is only for the present one.
+  claim before describe(view, instant) {
+    last timekeeper.now returned now
+      and if view is :schedule { instant == now } else { instant <= now }
+  }
 
   // Every answer about the present ends by saying whether the clock is off.
   claim if succeeds and request.verb is not :at | :order {
@@ -80,20 +81,12 @@ fn answer(key: keys.Key, request: Request) -> Text {
   }
 
   match (request.verb, request.arguments[..]) {
-    (:sample, []) => {
-      refuse_if_new()
-      now = timekeeper.now()
-      protocol.with_clock(sample_at(now), timekeeper.is_off())
-    }
+    (:sample, []) => describe_present(:sample)
+    (:schedule, []) => describe_present(:schedule)
     (:at, [text]) => {
       instant = notation.parse_instant(text) else fail Problem.malformed
       if instant > timekeeper.now() { fail Problem.future }
-      sample_at(instant)
-    }
-    (:schedule, []) => {
-      refuse_if_new()
-      now = timekeeper.now()
-      protocol.with_clock(schedule_at(now), timekeeper.is_off())
+      describe(:sample, instant)
     }
     (:status, []) => {
       now = timekeeper.now()
@@ -106,6 +99,37 @@ fn answer(key: keys.Key, request: Request) -> Text {
     }
     else => fail Problem.malformed
   }
+}
+
+// How a launch is shown at an instant.
+type View = sample | schedule
+
+fn describe(view: View, instant: Instant) -> Text {
+  claim any saved_state.Database<State>.state(_) returned saved {
+    if saved.in_force(instant) is some(launch) {
+      liftoff = launch.countdown.read(instant).liftoff
+      succeeds
+        and protocol.has_window_flag(result, windows.is_open(launch.windows, liftoff))
+        and match view {
+          :sample => result == protocol.format_sample(launch.sample(instant))
+          :schedule => result == protocol.format_schedule(launch.schedule(instant))
+        }
+    } else {
+      fails
+    }
+  }
+
+  launch = database.state().launch_at(instant) else fail Problem.not_started
+  match view {
+    :sample => protocol.format_sample(launch.sample(instant))
+    :schedule => protocol.format_schedule(launch.schedule(instant))
+  }
+}
+
+fn describe_present(view: View) -> Text {
+  refuse_if_new()
+  now = timekeeper.now()
+  protocol.with_clock(describe(view, now), timekeeper.is_off())
 }
 
 // This tells no time, so a new folder stays new. No order is tried before a reservation.
@@ -139,38 +163,4 @@ fn obey(signed: director.Signed) -> Outcome {
 
     state.receive(order, instant)
   })
-}
-
-fn sample_at(instant: Instant) -> Text {
-  claim any saved_state.Database<State>.state(_) returned saved {
-    if saved.in_force(instant) is some(launch) {
-      succeeds
-        and result == protocol.format_sample(launch.sample(instant))
-        and protocol.has_window_flag(result, lifts_off_in_window(launch, instant))
-    } else {
-      fails
-    }
-  }
-
-  launch = database.state().launch_at(instant) else fail Problem.not_started
-  protocol.format_sample(launch.sample(instant))
-}
-
-fn schedule_at(instant: Instant) -> Text {
-  claim any saved_state.Database<State>.state(_) returned saved {
-    if saved.in_force(instant) is some(launch) {
-      succeeds
-        and result == protocol.format_schedule(launch.schedule(instant))
-        and protocol.has_window_flag(result, lifts_off_in_window(launch, instant))
-    } else {
-      fails
-    }
-  }
-
-  launch = database.state().launch_at(instant) else fail Problem.not_started
-  protocol.format_schedule(launch.schedule(instant))
-}
-
-spec fn lifts_off_in_window(launch: Launch, instant: Instant) -> Bool {
-  windows.is_open(launch.windows, launch.countdown.read(instant).liftoff)
 }
