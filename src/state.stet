@@ -92,6 +92,10 @@ fn follows_on(was: Reading, next: Reading) -> Bool {
   next.count == was.count or (next.count < was.count and not next.is_running)
 }
 
+// A reservation is saved before any time is told or any order is tried, so such a folder has no
+// count either.
+pub fn State.has_told_no_time(self) -> Bool { @reserved_through == 0 }
+
 pub fn State.reserve(edit self, through: Instant) {
   claim identical(self, State { ..old self, reserved_through: max(old @reserved_through, through) })
 

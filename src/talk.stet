@@ -127,14 +127,14 @@ fn describe(view: View, instant: Instant) -> Text {
 }
 
 fn describe_present(view: View) -> Text {
-  refuse_if_new()
+  // Reading the time saves a reservation, which ties the folder to this clock, right or wrong.
+  // Displays ask as soon as the server is up, so they mustn't do that to a new folder, which has no
+  // count whatever the time is. `status` and `at` can't skip it, since one gives the time, and the
+  // other needs it to choose between `future` and `not_started`.
+  if database.state().has_told_no_time() { fail Problem.not_started }
+
   now = timekeeper.now()
   protocol.with_clock(describe(view, now), timekeeper.is_off())
-}
-
-// This tells no time, so a new folder stays new. No order is tried before a reservation.
-fn refuse_if_new() {
-  if database.state().reserved_through == 0 { fail Problem.not_started }
 }
 
 fn obey(signed: director.Signed) -> Outcome {

@@ -108,7 +108,8 @@ pub fn start(confirmed: Instant? = none) -> Timekeeper {
 
   claim never uses saved_state.Database.change
 
-  reserved = database.state().reserved_through
+  saved = database.state()
+  (reserved, has_told_no_time) = (saved.reserved_through, saved.has_told_no_time())
 
   // After a quick restart, wait out the last reservation, or the clock would be set ahead.
   _ = tasks.sleep(Duration.from_ms((reserved - machine_time()).clamp(0, max_reservation_ms)))
@@ -116,7 +117,7 @@ pub fn start(confirmed: Instant? = none) -> Timekeeper {
   // The machine's clock may be reset at any moment, so one reading is both tested and used.
   machine = machine_time()
   steady = Clock.monotonic()
-  is_long_gap = reserved > 0 and machine - reserved > max_unconfirmed_gap_ms
+  is_long_gap = not has_told_no_time and machine - reserved > max_unconfirmed_gap_ms
   is_confirmed = confirmed is some(time) and (time - machine).abs() <= max_confirmation_error_ms
   if is_long_gap and not is_confirmed { fail config.exit_error(5, explain_gap(machine, reserved)) }
   Timekeeper { clock: RangeClock.new(machine, steady, reserved) }
