@@ -94,12 +94,12 @@ pub data Position {
 } where count < (resumes else 0)
 
 // Where the count last stood. With the planned holds, that's all there is to a countdown.
-pub fn Countdown.origin(self) -> Position {
+pub fn Countdown.last_position(self) -> Position {
   Position { count: @count, resumes: @resumes, aim: @aim }
 }
 
-pub fn Countdown.with_origin(self, origin: Position) -> Countdown {
-  Countdown { ..self, count: origin.count, resumes: origin.resumes, aim: origin.aim }
+pub fn Countdown.with_position(self, position: Position) -> Countdown {
+  Countdown { ..self, count: position.count, resumes: position.resumes, aim: position.aim }
 }
 
 fn Countdown.position(self, now: Instant) -> Position {
@@ -111,7 +111,7 @@ fn Countdown.position(self, now: Instant) -> Position {
     result.count == @count and result.resumes is none
   }
 
-  resumes = @resumes else return @origin()
+  resumes = @resumes else return @last_position()
   stop = last_stop(Stop { count: @count, resumes }, @holds, @aim, now)
   Position {
     count: stop.count + max(now - stop.resumes, 0),

@@ -11,8 +11,8 @@ pub data Sample { time: Instant, reading: Reading, outlook: Outlook }
 
 pub data Schedule { time: Instant, holds: List<ScheduledHold>, liftoff: Int, is_in_window: Bool }
 
-pub fn Launch.with_origin(self, origin: Position) -> Launch {
-  Launch { ..self, countdown: @countdown.with_origin(origin) }
+pub fn Launch.with_position(self, position: Position) -> Launch {
+  Launch { ..self, countdown: @countdown.with_position(position) }
 }
 
 pub fn Launch.sample(self, time: Instant) -> Sample {

@@ -14,12 +14,13 @@ pub type Outcome = carried_out(at: Instant) | refused(Refusal)
 data Record { order: Order, outcome: Outcome }
 
 pub type State {
-  // Each row is in force from its key until the next row's, apart from any moves in between.
-  history: store.Table<Instant, Launch> = store.Table(),
+  // These two tables are the *history*. Each order that changes what displays see adds a row to one
+  // of them, under the instant at which it took effect. A launch is in force until the next one.
+  launches: store.Table<Instant, Launch> = store.Table(),
 
-  // The rest of the history, which is the count and the aim that each hold, resume, recycle or aim
-  // left. These rows leave out the plan, since a full disk only has room for small saves.
-  moves: store.Table<Instant, Position> = store.Table(),
+  // A position replaces the count and the aim of the launch before it. It leaves out the plan, so
+  // that the count can still be stopped on a full disk, which only has room for small saves.
+  positions: store.Table<Instant, Position> = store.Table(),
 
   milestones: store.Table<Name, Mark> = store.Table(),
 
@@ -30,44 +31,49 @@ pub type State {
   pub readonly reserved_through: Instant = 0,
 }
 
-pub State is store.Tables
+// The folders on disk have these tables under their first names.
+pub State is store.Tables { launches as "history", positions as "moves" }
 
 pub const database = saved_state.Database<State>.new()
 
 pub State is saved_state.Stored {
   fn rules(before: State, after: State, edit tx: saved_state.Tx) {
-    history_is_fixed = after.history.all_old_rows(before.history, _ => false)
-      and after.moves.all_old_rows(before.moves, _ => false)
+    history_is_fixed = after.launches.all_old_rows(before.launches, _ => false)
+      and after.positions.all_old_rows(before.positions, _ => false)
     kept_history =
       tx.keeps_rule("a row of the history is never changed or removed", history_is_fixed)
     proved require kept_history
 
     // This rests on the clock, which a proof about one change can't see.
-    only_appends = after.history.all_changes(
-      before.history,
+    only_appends = after.launches.all_changes(
+      before.launches,
       (from, _, _) => before.ends_before(from),
-    ) and after.moves.all_changes(before.moves, (from, _, _) => before.ends_before(from))
+    ) and after.positions.all_changes(before.positions, (from, _, _) => before.ends_before(from))
     tx.guard_rule("a new row of the history comes after the others", only_appends)
 
     // Otherwise the next run's clock could start before it.
-    is_reserved = after.history.all_changes(
-      before.history,
+    is_reserved = after.launches.all_changes(
+      before.launches,
       (from, _, _) => from <= after.reserved_through,
-    ) and after.moves.all_changes(before.moves, (from, _, _) => from <= after.reserved_through)
+    )
+      and after.positions.all_changes(
+        before.positions,
+        (from, _, _) => from <= after.reserved_through,
+      )
     kept_reserved = tx.keeps_rule("a new row of the history is within the reservation", is_reserved)
     proved require kept_reserved
 
-    launches_follow_on = after.history.all_changes(before.history, (from, _, saved) => {
+    launches_follow_on = after.launches.all_changes(before.launches, (from, _, saved) => {
       was = before.launch_at(from) else return true
       saved is some(launch) and follows_on(was.countdown.read(from), launch.countdown.read(from))
     })
 
-    moves_follow_on = after.moves.all_changes(before.moves, (from, _, saved) => {
+    positions_follow_on = after.positions.all_changes(before.positions, (from, _, saved) => {
       was = before.launch_at(from)?.countdown else return true
-      saved is some(origin) and follows_on(was.read(from), was.with_origin(origin).read(from))
+      saved is some(position) and follows_on(was.read(from), was.with_position(position).read(from))
     })
 
-    never_jumps = launches_follow_on and moves_follow_on
+    never_jumps = launches_follow_on and positions_follow_on
     kept_count = tx.keeps_rule("the count never jumps, except back into a hold", never_jumps)
     proved require kept_count
 
@@ -84,8 +90,8 @@ pub State is saved_state.Stored {
 }
 
 fn State.ends_before(self, instant: Instant) -> Bool {
-  @history.all().from(instant).limit(1).count() == 0
-    and @moves.all().from(instant).limit(1).count() == 0
+  @launches.all().from(instant).limit(1).count() == 0
+    and @positions.all().from(instant).limit(1).count() == 0
 }
 
 fn follows_on(was: Reading, next: Reading) -> Bool {
@@ -103,12 +109,12 @@ pub fn State.reserve(edit self, through: Instant) {
 }
 
 // The launch that was saved at that instant, or else the one that was in force just before it, with
-// any move that was made then.
+// any position that was saved then.
 pub spec fn State.in_force(self, instant: Instant) -> Launch? {
-  if @history.row(instant) is some(launch) { return launch }
+  if @launches.row(instant) is some(launch) { return launch }
   if instant == 0 { return none }
   earlier = try @in_force(instant - 1)
-  if @moves.row(instant) is some(origin) { earlier.with_origin(origin) } else { earlier }
+  if @positions.row(instant) is some(position) { earlier.with_position(position) } else { earlier }
 }
 
 // Returns none if the count hadn't been started by then.
@@ -116,18 +122,18 @@ pub fn State.launch_at(self, instant: Instant) -> Launch? {
   claim result == @in_force(instant)
 
   proof latest_row_is_in_force(self, instant)
-  var launches = @history.all().through(instant).reversed()
+  var launches = @launches.all().through(instant).reversed()
   launch = try launches.next()
-  prove @history.row(launch.key()) == launch.value() and @has_no_row(launch.key() + 1, instant)
-  var later_moves = @moves.all().after(launch.key()).through(instant).reversed()
-  latest_move = later_moves.next() else {
-    prove @has_no_move(launch.key() + 1, instant)
+  prove @launches.row(launch.key()) == launch.value() and @has_no_launch(launch.key() + 1, instant)
+  var later_positions = @positions.all().after(launch.key()).through(instant).reversed()
+  latest_position = later_positions.next() else {
+    prove @has_no_position(launch.key() + 1, instant)
     return launch.value()
   }
 
-  prove @moves.row(latest_move.key()) == latest_move.value()
-  prove @has_no_move(latest_move.key() + 1, instant)
-  launch.value().with_origin(latest_move.value())
+  prove @positions.row(latest_position.key()) == latest_position.value()
+  prove @has_no_position(latest_position.key() + 1, instant)
+  launch.value().with_position(latest_position.value())
 }
 
 pub fn State.next_order(self) -> Int { @records.size() + 1 }
@@ -146,8 +152,8 @@ pub fn State.receive(edit self, order: Order, now: Instant) -> Outcome {
   // No order touches the past.
   claim every past: Instant {
     if past < now {
-      @history.row(past) == (old self).history.row(past)
-        and @moves.row(past) == (old self).moves.row(past)
+      @launches.row(past) == (old self).launches.row(past)
+        and @positions.row(past) == (old self).positions.row(past)
     }
   }
 
@@ -174,7 +180,7 @@ pub fn State.receive(edit self, order: Order, now: Instant) -> Outcome {
     @records.row(order.number) == Record { order, outcome: result }
       and @records.differs_only_at(old @records, order.number)
       and if (old self).reason_to_refuse(order.command, now) is some(reason) {
-        result == :refused(reason) and has_same_plans(old self, self)
+        result == :refused(reason) and has_same_history_and_milestones(old self, self)
       } else {
         result == :carried_out(now) and is_obeyed(order.command, now, old self, self)
       }
@@ -205,8 +211,8 @@ fn State.carry_out(edit self, command: Command, now: Instant) fails Refusal {
   match command {
     :milestone(name, mark) => @milestones.put(name, mark)
     :start(mark) => {
-      if @history.size() > 0 { fail :already_started }
-      @history.insert(now, Launch { countdown: Countdown.new(mark) })
+      if @launches.size() > 0 { fail :already_started }
+      @launches.insert(now, Launch { countdown: Countdown.new(mark) })
     }
     :windows(windows) => @amend(now, launch => { launch.windows = windows })
     :plan(hold) => @amend(now, launch => launch.countdown.plan_hold(now, hold))
@@ -226,7 +232,7 @@ fn State.carry_out(edit self, command: Command, now: Instant) fails Refusal {
 fn State.amend(edit self, now: Instant, make_edit: fn(edit Launch) fails Refusal) fails Refusal {
   var launch = @launch_at(now) else fail :not_started
   make_edit(edit launch)
-  @history.insert(now, launch)
+  @launches.insert(now, launch)
 }
 
 // Like `amend`, for an edit that leaves the plan alone, so only the count and aim are saved.
@@ -234,6 +240,6 @@ fn State.move_count(edit self, now: Instant, make_edit: fn(edit Countdown) fails
     fails Refusal {
   var launch = @launch_at(now) else fail :not_started
   make_edit(edit launch.countdown)
-  if @history.has(now) { panic("two changes were given the same instant") }
-  @moves.insert(now, launch.countdown.origin())
+  if @launches.has(now) { panic("two changes were given the same instant") }
+  @positions.insert(now, launch.countdown.last_position())
 }

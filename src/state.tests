@@ -2,19 +2,19 @@ fn held_at(count: Mark) -> Launch { Launch { countdown: Countdown.new(count) } }
 
 test "an instant gets the latest row that isn't after it" {
   var state = State {}
-  state.history.insert(10, held_at(-1))
-  state.history.insert(20, held_at(-2))
+  state.launches.insert(10, held_at(-1))
+  state.launches.insert(20, held_at(-2))
   expect state.launch_at(9) is none
   expect state.launch_at(each(10, 19)) == held_at(-1)
   expect state.launch_at(20) == held_at(-2)
 }
 
-test "a move applies to the launch before it, until the next move or launch" {
+test "a position applies to the launch before it, until the next row of the history" {
   var state = State {}
-  state.history.insert(10, held_at(-1))
-  state.moves.insert(12, held_at(-2).countdown.origin())
-  state.moves.insert(14, held_at(-3).countdown.origin())
-  state.history.insert(20, held_at(-4))
+  state.launches.insert(10, held_at(-1))
+  state.positions.insert(12, held_at(-2).countdown.last_position())
+  state.positions.insert(14, held_at(-3).countdown.last_position())
+  state.launches.insert(20, held_at(-4))
   for (instant, count) in [(11, -1), (12, -2), (13, -2), (14, -3), (19, -3), (20, -4), (21, -4)] {
     expect state.launch_at(instant) == held_at(count)
   }
@@ -81,12 +81,12 @@ fn broken_rule(held: Instant? = none, make_edit: fn(edit State)) -> Text? {
 }
 
 test "the store refuses a change that rewrites what was saved" {
-  expect broken_rule(state => state.history.put(11, held_at(-100))) is none
-  expect broken_rule(state => state.history.put(9, held_at(-100)))
+  expect broken_rule(state => state.launches.put(11, held_at(-100))) is none
+  expect broken_rule(state => state.launches.put(9, held_at(-100)))
     == "a new row of the history comes after the others"
-  expect broken_rule(state => state.history.put(10, held_at(-101)))
+  expect broken_rule(state => state.launches.put(10, held_at(-101)))
     == "a row of the history is never changed or removed"
-  expect broken_rule(state => state.history.remove(10))
+  expect broken_rule(state => state.launches.remove(10))
     == "a row of the history is never changed or removed"
   expect broken_rule(state => state.records.remove(1)) == "an order's outcome is final"
   expect broken_rule(state => { state.reserved_through = 19 })
@@ -94,36 +94,38 @@ test "the store refuses a change that rewrites what was saved" {
 }
 
 test "the store refuses a row that the next run's clock could start before" {
-  expect broken_rule(state => state.history.put(20, held_at(-100))) is none
-  expect broken_rule(state => state.history.put(21, held_at(-100)))
+  expect broken_rule(state => state.launches.put(20, held_at(-100))) is none
+  expect broken_rule(state => state.launches.put(21, held_at(-100)))
     == "a new row of the history is within the reservation"
 }
 
 test "the store refuses a jump in the count, unless it's back into a hold" {
-  expect broken_rule(state => state.history.put(11, held_at(-101))) is none
+  expect broken_rule(state => state.launches.put(11, held_at(-101))) is none
 
   var running = held_at(-101)
   running.countdown.resume(11, 11)
-  expect broken_rule(state => state.history.put(11, each(held_at(-99), running)))
+  expect broken_rule(state => state.launches.put(11, each(held_at(-99), running)))
     == "the count never jumps, except back into a hold"
 }
 
-test "the store holds a move to the same rules as the rest of the history" {
-  still = held_at(-100).countdown.origin()
-  expect broken_rule(state => state.moves.put(each(11, 20), still)) is none
-  expect broken_rule(state => state.moves.put(each(9, 10), still))
+test "the store holds a position to the same rules as the rest of the history" {
+  still = held_at(-100).countdown.last_position()
+  expect broken_rule(state => state.positions.put(each(11, 20), still)) is none
+  expect broken_rule(state => state.positions.put(each(9, 10), still))
     == "a new row of the history comes after the others"
-  expect broken_rule(state => state.moves.put(21, still))
+  expect broken_rule(state => state.positions.put(21, still))
     == "a new row of the history is within the reservation"
-  expect broken_rule(state => state.moves.put(11, held_at(-99).countdown.origin()))
+  expect broken_rule(state => state.positions.put(11, held_at(-99).countdown.last_position()))
     == "the count never jumps, except back into a hold"
 }
 
-test "the store refuses a change that rewrites a move, or comes before one" {
-  expect broken_rule(held: 12, state => state.moves.remove(12))
+test "the store refuses a change that rewrites a position, or comes before one" {
+  expect broken_rule(held: 12, state => state.positions.remove(12))
     == "a row of the history is never changed or removed"
-  expect broken_rule(held: 12, state => state.moves.put(11, held_at(-100).countdown.origin()))
-    == "a new row of the history comes after the others"
-  expect broken_rule(held: 12, state => state.history.put(each(11, 12), held_at(-100)))
+  expect broken_rule(
+    held: 12,
+    state => state.positions.put(11, held_at(-100).countdown.last_position()),
+  ) == "a new row of the history comes after the others"
+  expect broken_rule(held: 12, state => state.launches.put(each(11, 12), held_at(-100)))
     == "a new row of the history comes after the others"
 }

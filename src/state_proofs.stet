@@ -1,41 +1,41 @@
 // Why the history gives the right launch for each instant.
 part of state
 
-spec fn State.has_no_row(self, from: Int, through: Int) -> Bool {
+spec fn State.has_no_launch(self, from: Int, through: Int) -> Bool {
   every instant: Instant {
-    if from <= instant <= through { @history.row(instant) is none }
+    if from <= instant <= through { @launches.row(instant) is none }
   }
 }
 
-spec fn State.has_no_move(self, from: Int, through: Int) -> Bool {
+spec fn State.has_no_position(self, from: Int, through: Int) -> Bool {
   every instant: Instant {
-    if from <= instant <= through { @moves.row(instant) is none }
+    if from <= instant <= through { @positions.row(instant) is none }
   }
 }
 
 proof fn latest_row_is_in_force(state: State, instant: Instant) {
-  claim if state.has_no_row(0, instant) { state.in_force(instant) is none }
+  claim if state.has_no_launch(0, instant) { state.in_force(instant) is none }
 
-  // Moves leave the plan alone, so the latest one makes the others irrelevant.
+  // Positions leave the plan alone, so the latest one makes the others irrelevant.
   claim every from: Instant {
     if from <= instant
-        and state.history.row(from) is some(launch)
-        and state.has_no_row(from + 1, instant) {
-      state.in_force(instant) is some(moved)
-        and moved == launch.with_origin(moved.countdown.origin())
+        and state.launches.row(from) is some(launch)
+        and state.has_no_launch(from + 1, instant) {
+      state.in_force(instant) is some(current)
+        and current == launch.with_position(current.countdown.last_position())
     }
   }
 
   claim every from: Instant {
     if from <= instant
-        and state.history.row(from) is some(launch)
-        and state.has_no_row(from + 1, instant) {
-      (if state.has_no_move(from + 1, instant) { state.in_force(instant) == launch })
-        and every moved: Instant {
-          if from < moved <= instant
-              and state.moves.row(moved) is some(origin)
-              and state.has_no_move(moved + 1, instant) {
-            state.in_force(instant) == launch.with_origin(origin)
+        and state.launches.row(from) is some(launch)
+        and state.has_no_launch(from + 1, instant) {
+      (if state.has_no_position(from + 1, instant) { state.in_force(instant) == launch })
+        and every later: Instant {
+          if from < later <= instant
+              and state.positions.row(later) is some(position)
+              and state.has_no_position(later + 1, instant) {
+            state.in_force(instant) == launch.with_position(position)
           }
         }
     }

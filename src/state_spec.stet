@@ -20,14 +20,14 @@ pub spec fn State.answer_if_not_due(self, order: Order) -> Outcome {
 spec fn State.reason_to_refuse(self, command: Command, now: Instant) -> Refusal? {
   if command is :milestone(_, _) { return none }
   if command is :start(_) {
-    return if @history.count_in(:all) > 0 { :already_started } else { none }
+    return if @launches.count_in(:all) > 0 { :already_started } else { none }
   }
 
   if command is :recycle(name) and @milestones.row(name) is none { return :no_such_milestone }
 
   launch = @in_force(now) else return :not_started
-  plan = launch.countdown
-  was = plan.read(now)
+  countdown = launch.countdown
+  was = countdown.read(now)
   match command {
     :hold | :aim(_) if was.count >= 0 => :lifted_off
     :aim(some(liftoff)) if liftoff < now => :in_the_past
@@ -37,28 +37,31 @@ spec fn State.reason_to_refuse(self, command: Command, now: Instant) -> Refusal?
     :resume(some(end)) if end < now => :in_the_past
     :recycle(name) if @milestones.row(name) is some(mark) and mark >= was.count => :not_earlier
     :plan(hold) if hold.at <= was.count => :already_passed
-    :plan(hold) if plan.planned().size == 100 and not plan.has_hold_at(hold.at) => :too_many_holds
-    :cancel(mark) if not plan.has_hold_at(mark) => :no_such_hold
+    :plan(hold) if countdown.planned().size == 100 and not countdown.has_hold_at(hold.at) =>
+      :too_many_holds
+    :cancel(mark) if not countdown.has_hold_at(mark) => :no_such_hold
     :cancel(mark) if mark <= was.count => :already_passed
     else => none
   }
 }
 
-spec fn has_same_plans(before: State, after: State) -> Bool {
+spec fn has_same_history_and_milestones(before: State, after: State) -> Bool {
   has_same_history(before, after) and identical(after.milestones, before.milestones)
 }
 
 spec fn has_same_history(before: State, after: State) -> Bool {
-  identical(after.history, before.history) and identical(after.moves, before.moves)
+  identical(after.launches, before.launches) and identical(after.positions, before.positions)
 }
 
 // Whether the command's only row in the history is at `now`. The plan is left out of that for those
 // that have to work on a full disk.
 spec fn saves_one_row(command: Command, now: Instant, before: State, after: State) -> Bool {
   if command is :hold | :resume(_) | :resume_for_aim | :recycle(_) | :aim(_) {
-    identical(after.history, before.history) and after.moves.differs_only_at(before.moves, now)
+    identical(after.launches, before.launches)
+      and after.positions.differs_only_at(before.positions, now)
   } else {
-    identical(after.moves, before.moves) and after.history.differs_only_at(before.history, now)
+    identical(after.positions, before.positions)
+      and after.launches.differs_only_at(before.launches, now)
   }
 }
 
@@ -93,7 +96,7 @@ spec fn is_amended(
   (was, next) = (launch.countdown, saved.countdown)
   count = was.read(now).count
   keeps_plan = next.planned() == was.planned() and saved.windows == launch.windows
-  keeps_course = moves_alike(was, next, now) and saved.windows == launch.windows
+  keeps_course = goes_on_alike(was, next, now) and saved.windows == launch.windows
   next.read(now).aim?.at == aim_after(command, was.read(now).aim?.at) and match command {
     :windows(windows) => saved.windows == windows and next == was
     :hold => keeps_plan and stands_at(next, now, count, none)
@@ -120,8 +123,8 @@ spec fn aim_after(command: Command, aim: Instant?) -> Instant? {
 
 // Whether the countdown is at `count`, and runs from `until`. If that's none, it waits for an
 // order.
-spec fn stands_at(plan: Countdown, now: Instant, count: Int, until: Int?) -> Bool {
-  reading = plan.read(now)
+spec fn stands_at(countdown: Countdown, now: Instant, count: Int, until: Int?) -> Bool {
+  reading = countdown.read(now)
   reading.count == count and reading.is_running == (until == now) and match until {
     none => reading.next_change is none
     some(end) => end == now
@@ -130,7 +133,7 @@ spec fn stands_at(plan: Countdown, now: Instant, count: Int, until: Int?) -> Boo
 }
 
 // Whether both are at the same count, and either both run or both are in the same hold.
-spec fn moves_alike(was: Countdown, next: Countdown, now: Instant) -> Bool {
+spec fn goes_on_alike(was: Countdown, next: Countdown, now: Instant) -> Bool {
   (first, second) = (was.read(now), next.read(now))
   second.count == first.count
     and second.is_running == first.is_running
