@@ -1,5 +1,5 @@
-// What the server saves, and the rules that every change to it has to follow.
-part state_proofs, state_spec
+// What the server saves, and how each order changes it.
+part state_proofs, state_rules, state_spec
 
 import server/saved_state
 import server/store
@@ -35,68 +35,6 @@ pub type State {
 pub State is store.Tables { launches as "history", positions as "moves" }
 
 pub const database = saved_state.Database<State>.new()
-
-pub State is saved_state.Stored {
-  fn rules(before: State, after: State, edit tx: saved_state.Tx) {
-    history_is_fixed = after.launches.all_old_rows(before.launches, _ => false)
-      and after.positions.all_old_rows(before.positions, _ => false)
-    kept_history =
-      tx.keeps_rule("a row of the history is never changed or removed", history_is_fixed)
-    proved require kept_history
-
-    // This rests on the clock, which a proof about one change can't see.
-    only_appends = after.launches.all_changes(
-      before.launches,
-      (from, _, _) => before.ends_before(from),
-    ) and after.positions.all_changes(before.positions, (from, _, _) => before.ends_before(from))
-    tx.guard_rule("a new row of the history comes after the others", only_appends)
-
-    // Otherwise the next run's clock could start before it.
-    is_reserved = after.launches.all_changes(
-      before.launches,
-      (from, _, _) => from <= after.reserved_through,
-    )
-      and after.positions.all_changes(
-        before.positions,
-        (from, _, _) => from <= after.reserved_through,
-      )
-    kept_reserved = tx.keeps_rule("a new row of the history is within the reservation", is_reserved)
-    proved require kept_reserved
-
-    launches_follow_on = after.launches.all_changes(before.launches, (from, _, saved) => {
-      was = before.launch_at(from) else return true
-      saved is some(launch) and follows_on(was.countdown.read(from), launch.countdown.read(from))
-    })
-
-    positions_follow_on = after.positions.all_changes(before.positions, (from, _, saved) => {
-      was = before.launch_at(from)?.countdown else return true
-      saved is some(position) and follows_on(was.read(from), was.with_position(position).read(from))
-    })
-
-    never_jumps = launches_follow_on and positions_follow_on
-    kept_count = tx.keeps_rule("the count never jumps, except back into a hold", never_jumps)
-    proved require kept_count
-
-    records_are_fixed = after.records.all_old_rows(before.records, _ => false)
-    kept_records = tx.keeps_rule("an order's outcome is final", records_are_fixed)
-    proved require kept_records
-
-    kept_reservation = tx.keeps_rule(
-      "a reservation is never taken back",
-      after.reserved_through >= before.reserved_through,
-    )
-    proved require kept_reservation
-  }
-}
-
-fn State.ends_before(self, instant: Instant) -> Bool {
-  @launches.all().from(instant).limit(1).count() == 0
-    and @positions.all().from(instant).limit(1).count() == 0
-}
-
-fn follows_on(was: Reading, next: Reading) -> Bool {
-  next.count == was.count or (next.count < was.count and not next.is_running)
-}
 
 // A reservation is saved before any time is told or any order is tried, so such a folder has no
 // count either.
