@@ -152,32 +152,39 @@ fn State.carry_out(edit self, command: Command, now: Instant) fails Refusal {
       if @launches.size() > 0 { fail :already_started }
       @launches.insert(now, Launch { countdown: Countdown.new(mark) })
     }
-    :windows(windows) => @amend(now, launch => { launch.windows = windows })
-    :plan(hold) => @amend(now, launch => launch.countdown.plan_hold(now, hold))
-    :cancel(mark) => @amend(now, launch => launch.countdown.cancel_hold(now, mark))
-    :hold => @move_count(now, countdown => countdown.hold(now))
-    :resume(end) => @move_count(now, countdown => countdown.resume(now, end else now))
-    :resume_for_aim => @move_count(now, countdown => countdown.resume_for_aim(now))
+    :windows(windows) => @amend(now, :launches, launch => { launch.windows = windows })
+    :plan(hold) => @amend(now, :launches, launch => launch.countdown.plan_hold(now, hold))
+    :cancel(mark) => @amend(now, :launches, launch => launch.countdown.cancel_hold(now, mark))
+    :hold => @amend(now, :positions, launch => launch.countdown.hold(now))
+    :resume(end) => @amend(now, :positions, launch => launch.countdown.resume(now, end else now))
+    :resume_for_aim => @amend(now, :positions, launch => launch.countdown.resume_for_aim(now))
     :recycle(name) => {
       mark = @milestones.get(name) else fail :no_such_milestone
-      @move_count(now, countdown => countdown.recycle(now, mark))
+      @amend(now, :positions, launch => launch.countdown.recycle(now, mark))
     }
-    :aim(liftoff) => @move_count(now, countdown => countdown.set_aim(now, liftoff))
+    :aim(liftoff) => @amend(now, :positions, launch => launch.countdown.set_aim(now, liftoff))
   }
 }
 
-// Adds an edited copy of the launch to the history, in force from `now`.
-fn State.amend(edit self, now: Instant, make_edit: fn(edit Launch) fails Refusal) fails Refusal {
+// Where an edit is saved. Only one that leaves the holds and windows alone can go in `positions`.
+type HistoryTable = launches | positions
+
+// Edits a copy of the launch, and adds that to the history, in force from `now`.
+fn State.amend(
+  edit self,
+  now: Instant,
+  saved_in: HistoryTable,
+  make_edit: fn(edit Launch) fails Refusal,
+) fails Refusal {
   var launch = @launch_at(now) else fail :not_started
   make_edit(edit launch)
-  @launches.insert(now, launch)
-}
-
-// Like `amend`, for an edit that leaves the plan alone, so only the count and aim are saved.
-fn State.move_count(edit self, now: Instant, make_edit: fn(edit Countdown) fails Refusal)
-    fails Refusal {
-  var launch = @launch_at(now) else fail :not_started
-  make_edit(edit launch.countdown)
-  if @launches.has(now) { panic("two changes were given the same instant") }
-  @positions.insert(now, launch.countdown.last_position())
+  match saved_in {
+    :launches => @launches.insert(now, launch)
+    :positions => {
+      // A launch hides a position at the same instant, so the order would be confirmed and have no
+      // effect. Only a bug could cause that, since the timekeeper gives each change a new instant.
+      if @launches.has(now) { panic("two changes were given the same instant") }
+      @positions.insert(now, launch.countdown.last_position())
+    }
+  }
 }
