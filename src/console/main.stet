@@ -1,5 +1,6 @@
-// Sends one request to a countdown server, and prints the answer. An order is numbered, dated and
-// signed with DIRECTOR_KEY, and is sent again until it's answered.
+// The director's console, which asks a countdown server and prints the answer. Each request is sent
+// again until it's answered. For an order, it first asks for a status, which gives the number and
+// the date, and then signs with DIRECTOR_KEY. A hold that loses its turn is given as a new order.
 import cli
 import codec
 import io
@@ -87,19 +88,14 @@ fn field(fields: Str, name: Str) -> Str? {
   fields.words().first_where(word => word.starts_with("{name}="))?.cut('=').1
 }
 
-data Status { next_order: Text, time: Text }
+data Status { next_order: Text, time: Text, is_clock_off: Bool }
 
-// Reads the status for an order, and warns the first time that the server's clock is off.
-fn read_status(socket: net.Socket, edit has_warned: Bool) -> Status fails Failure {
+fn read_status(socket: net.Socket) -> Status fails Failure {
   some(:ok(fields)) = ask(socket, :status, "") else fail :no_server
-  if field(fields, "clock") == "off" and not has_warned {
-    Log.line("console: warning: the server has clock=off, so restarting it may move the count")
-    has_warned = true
-  }
-
   Status {
     next_order: field(fields, "next_order") else fail :no_server,
     time: field(fields, "time") else fail :no_server,
+    is_clock_off: field(fields, "clock") == "off",
   }
 }
 
@@ -117,19 +113,27 @@ fn lost_its_turn(answer: Answer) -> Bool { answer == :error(Refusal.out_of_turn.
 
 // A hold that loses its turn is given again. For any other command, the director should first look
 // at what the other order changed.
-fn give_order(socket: net.Socket, command: Str, started: MonotonicTime) -> Answer fails Failure {
+fn give_order(socket: net.Socket, words: [Text], started: MonotonicTime) -> Answer fails Failure {
   claim if succeeds { last send_order returned result }
 
   key = Keys.get_signing_key("DIRECTOR_KEY") else fail :no_key
-  var has_warned = false
-  var answer = send_order(socket, key, read_status(socket, edit has_warned), command)
-  while command == "hold" and lost_its_turn(answer) and can_retry(started) {
-    status = read_status(socket, edit has_warned)
-    if not can_retry(started) { break }  // The status may have taken seconds.
-    answer = send_order(socket, key, status, command)
-  }
 
-  answer
+  // The signature needs this spacing, which also leaves "hold" as the only way to write a hold.
+  command = single_spaced(words)
+  var has_warned = false, previous: Answer? = none
+  loop {
+    status = read_status(socket)
+    if status.is_clock_off and not has_warned {
+      Log.line("console: warning: the server has clock=off, so restarting it may move the count")
+      has_warned = true
+    }
+
+    // The status may have taken seconds.
+    if previous is some(refused) and not can_retry(started) { return refused }
+    answer = send_order(socket, key, status, command)
+    if not (command == "hold" and lost_its_turn(answer) and can_retry(started)) { return answer }
+    previous = answer
+  }
 }
 
 fn can_retry(started: MonotonicTime) -> Bool { Clock.monotonic() - started < hold_retry_time }
@@ -140,7 +144,7 @@ fn run(options: Options) -> Answer fails Failure {
   started = Clock.monotonic()
   :ok(socket) = Udp.connect(options.server.host, options.server.port) else fail :no_server
   match protocol.Verb.from_name(options.words[0]) {
-    some(:order) | none => give_order(socket, single_spaced(options.words), started)
+    some(:order) | none => give_order(socket, options.words, started)
     some(verb) => ask(socket, verb, options.words[1..].join(" ")) else fail :no_server
   }
 }
