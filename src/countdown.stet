@@ -65,24 +65,24 @@ fn last_stop(first: Stop, holds: [Hold], aim: Instant?, now: Instant) -> Stop {
       == walk(stop.count, stop.resumes, holds[index..], aim, now)
 
     if hold.at <= stop.count { continue }
-    arrives = stop.resumes + hold.at - stop.count
-    if arrives > now { break }
-    length = settle(hold, arrives, holds[index + 1..], aim)
-    stop = Stop { count: hold.at, resumes: arrives + length }
+    begins = stop.resumes + hold.at - stop.count
+    if begins > now { break }
+    length = settle(hold, begins, holds[index + 1..], aim)
+    stop = Stop { count: hold.at, resumes: begins + length }
   }
 
   stop
 }
 
-// The length that a hold takes if the count reaches it at `arrives`. The later holds are reckoned
+// The length that a hold takes if the count reaches it at `begins`. The later holds are reckoned
 // at their usual lengths, which keeps them in reserve.
-fn settle(hold: Hold, arrives: Projected, later: [Hold], aim: Instant?) -> Length {
+fn settle(hold: Hold, begins: Projected, later: [Hold], aim: Instant?) -> Length {
   proved require later.size <= max_holds
-  claim result == settled_length(hold, arrives, later, aim)
+  claim result == settled_length(hold, begins, later, aim)
 
   target = aim else return hold.length
   limits = hold.limits else return hold.length
-  wanted = target - arrives - time_to_liftoff(hold.at, later, :usual)
+  wanted = target - begins - time_to_liftoff(hold.at, later, :usual)
   wanted.clamp(limits.shortest, limits.longest)
 }
 

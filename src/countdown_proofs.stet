@@ -10,9 +10,7 @@ pub proof fn count_is_still_in_a_hold(countdown: Countdown, now: Instant, later:
     countdown.read(later).count == told.count
   }
 
-  if countdown.resumes is some(start) {
-    walk_in_two(countdown.count, start, countdown.holds, countdown.aim, now, later)
-  }
+  walk_on(countdown, now, later)
 }
 
 // The count never jumps: each millisecond, it moves by one if it's running and otherwise not at
@@ -24,11 +22,7 @@ pub proof fn count_keeps_time(countdown: Countdown, now: Instant, next: Instant)
 
   claim countdown.read(next).count == told.count + if told.is_running { 1 } else { 0 }
 
-  if countdown.resumes is some(start) {
-    place = walk(countdown.count, start, countdown.holds, countdown.aim, now)
-    walk_in_two(countdown.count, start, countdown.holds, countdown.aim, now, next)
-    walk_to_next_hold(place.count, place.resumes, countdown.holds, countdown.aim, next)
-  }
+  walk_on(countdown, now, next)
 }
 
 // A running count stops at each planned hold, and nowhere else. A fixed hold lasts just its length,
@@ -52,11 +46,7 @@ pub proof fn planned_holds_are_kept(countdown: Countdown, now: Instant, next: In
     }
   }
 
-  if countdown.resumes is some(start) {
-    place = walk(countdown.count, start, countdown.holds, countdown.aim, now)
-    walk_in_two(countdown.count, start, countdown.holds, countdown.aim, now, next)
-    walk_to_next_hold(place.count, place.resumes, countdown.holds, countdown.aim, next)
-  }
+  walk_on(countdown, now, next)
 }
 
 // When the count reaches a flexible hold, no other length within its limits would put liftoff
@@ -82,11 +72,7 @@ pub proof fn earlier_holds_give_first(
       and (change.at + time_left - aim).abs() <= (next + other_length + time_left - aim).abs()
   }
 
-  if countdown.resumes is some(start) {
-    place = walk(countdown.count, start, countdown.holds, countdown.aim, now)
-    walk_in_two(countdown.count, start, countdown.holds, countdown.aim, now, next)
-    walk_to_next_hold(place.count, place.resumes, countdown.holds, countdown.aim, next)
-  }
+  walk_on(countdown, now, next)
 }
 
 // Whatever lengths the holds ahead might take within their limits, liftoff would be no nearer to
@@ -147,11 +133,7 @@ pub proof fn next_change_is_right(countdown: Countdown, now: Instant, later: Ins
     then.is_running == told.is_running
   }
 
-  if countdown.resumes is some(start) {
-    place = walk(countdown.count, start, countdown.holds, countdown.aim, now)
-    walk_in_two(countdown.count, start, countdown.holds, countdown.aim, now, later)
-    walk_to_next_hold(place.count, place.resumes, countdown.holds, countdown.aim, later)
-  }
+  walk_on(countdown, now, later)
 }
 
 // Unless a hold has no set end, the projected liftoff stays put, and the count is zero then.
@@ -200,11 +182,7 @@ pub proof fn liftoff_after_a_hold_is_right(
 
   // Time that passes in a hold doesn't move the count.
   count_is_still_in_a_hold(countdown, now, later)
-  if countdown.resumes is some(start) {
-    place = walk(countdown.count, start, countdown.holds, countdown.aim, now)
-    walk_in_two(countdown.count, start, countdown.holds, countdown.aim, now, later)
-    walk_to_next_hold(place.count, place.resumes, countdown.holds, countdown.aim, later)
-  }
+  walk_on(countdown, now, later)
 
   if told.count < 0 and later < (told.next_change?.at else later + 1) {
     prove then.count == told.count + later - now - held and then.count < 0
@@ -305,9 +283,12 @@ proof fn pauses_are_the_holds_ahead(count: Int, resumes: Int, holds: [Hold], aim
 
   if holds.first() is some(hold) {
     pauses_are_the_holds_ahead(count, resumes, holds[1..], aim)
-    begins = resumes + hold.at - count
-    ends = begins + settled_length(hold, begins, holds[1..], aim)
-    pauses_are_the_holds_ahead(hold.at, ends, holds[1..], aim)
+    pauses_are_the_holds_ahead(
+      hold.at,
+      first_hold_ends(count, resumes, holds, aim),
+      holds[1..],
+      aim,
+    )
     if hold.at > count {
       all_are_ahead(hold.at, holds[1..])
       all_are_ahead(count, holds)
@@ -330,9 +311,7 @@ proof fn pauses_are_in_order(count: Int, resumes: Int, holds: [Hold], aim: Int?)
 
   if holds.first() is some(hold) {
     pauses_are_in_order(count, resumes, holds[1..], aim)
-    begins = resumes + hold.at - count
-    ends = begins + settled_length(hold, begins, holds[1..], aim)
-    pauses_are_in_order(hold.at, ends, holds[1..], aim)
+    pauses_are_in_order(hold.at, first_hold_ends(count, resumes, holds, aim), holds[1..], aim)
   }
 }
 
@@ -349,9 +328,7 @@ proof fn walk_keeps_pauses(count: Int, resumes: Int, holds: [Hold], aim: Int?, n
 
   if holds.first() is some(hold) {
     walk_keeps_pauses(count, resumes, holds[1..], aim, now)
-    begins = resumes + hold.at - count
-    ends = begins + settled_length(hold, begins, holds[1..], aim)
-    walk_keeps_pauses(hold.at, ends, holds[1..], aim, now)
+    walk_keeps_pauses(hold.at, first_hold_ends(count, resumes, holds, aim), holds[1..], aim, now)
   }
 }
 
@@ -372,14 +349,14 @@ spec fn walk(count: Int, resumes: Int, holds: [Hold], aim: Int?, now: Int) -> Pl
 
   hold = holds.first() else return coast(count, resumes, now)
   if hold.at <= count { return walk(count, resumes, holds[1..], aim, now) }
-  arrives = resumes + hold.at - count
-  if arrives > now { return coast(count, resumes, now) }
-  walk(hold.at, arrives + settled_length(hold, arrives, holds[1..], aim), holds[1..], aim, now)
+  begins = resumes + hold.at - count
+  if begins > now { return coast(count, resumes, now) }
+  walk(hold.at, begins + settled_length(hold, begins, holds[1..], aim), holds[1..], aim, now)
 }
 
-spec fn settled_length(hold: Hold, arrives: Int, later: [Hold], aim: Int?) -> Int {
+spec fn settled_length(hold: Hold, begins: Int, later: [Hold], aim: Int?) -> Int {
   target = aim else return hold.length
-  wanted = target - arrives + hold.at - holding_ahead(hold.at, later, :usual)
+  wanted = target - begins + hold.at - holding_ahead(hold.at, later, :usual)
   max(planned_length(hold, :shortest), min(wanted, planned_length(hold, :longest)))
 }
 
@@ -443,6 +420,34 @@ proof fn split_at_count(holds: [Hold], at: Int) {
   if holds.size > 0 { split_at_count(holds[1..], at) }
 }
 
+// A later reading walks on from where the count stands at `now`, and coasts until the next hold.
+proof fn walk_on(countdown: Countdown, now: Instant, later: Instant) {
+  require now <= later
+
+  spec holds = countdown.holds
+  spec aim = countdown.aim
+
+  claim if countdown.resumes is some(start) {
+    place = walk(countdown.count, start, holds, aim, now)
+    walk(countdown.count, start, holds, aim, later)
+        == walk(place.count, place.resumes, holds, aim, later)
+      and coasts_to_next_hold(place.count, place.resumes, holds, aim, later)
+  }
+
+  if countdown.resumes is some(start) {
+    place = walk(countdown.count, start, holds, aim, now)
+    walk_in_two(countdown.count, start, holds, aim, now, later)
+    walk_to_next_hold(place.count, place.resumes, holds, aim, later)
+  }
+}
+
+// When the count runs again after the first of these holds, which is where each induction goes on.
+spec fn first_hold_ends(count: Int, resumes: Int, holds: [Hold], aim: Int?) -> Int {
+  hold = holds.first() else return resumes
+  begins = resumes + hold.at - count
+  begins + settled_length(hold, begins, holds[1..], aim)
+}
+
 // Starting again from where the count stands makes no difference later.
 proof fn walk_in_two(count: Int, resumes: Int, holds: [Hold], aim: Int?, now: Int, later: Int) {
   require now <= later
@@ -454,24 +459,23 @@ proof fn walk_in_two(count: Int, resumes: Int, holds: [Hold], aim: Int?, now: In
 
   if holds.first() is some(hold) {
     walk_in_two(count, resumes, holds[1..], aim, now, later)
-    arrives = resumes + hold.at - count
-    ends = arrives + settled_length(hold, arrives, holds[1..], aim)
-    walk_in_two(hold.at, ends, holds[1..], aim, now, later)
+    walk_in_two(hold.at, first_hold_ends(count, resumes, holds, aim), holds[1..], aim, now, later)
   }
 }
 
-proof fn walk_to_next_hold(count: Int, resumes: Int, holds: [Hold], aim: Int?, now: Int) {
-  spec place = walk(count, resumes, holds, aim, now)
+// Whether the count coasts until it reaches the next hold, and stops there for the settled length.
+spec fn coasts_to_next_hold(count: Int, resumes: Int, holds: [Hold], aim: Int?, now: Int) -> Bool {
+  place = walk(count, resumes, holds, aim, now)
+  hold = holds.first_where(each => each.at > count) else return place == coast(count, resumes, now)
+  begins = resumes + hold.at - count
+  (if now < begins { place == coast(count, resumes, now) })
+    and (if now == begins {
+      place.count == hold.at and place.resumes == now + settled_length(hold, now, holds, aim)
+    })
+}
 
-  claim if holds.first_where(hold => hold.at > count) is some(hold) {
-    arrives = resumes + hold.at - count
-    (if now < arrives { place == coast(count, resumes, now) })
-      and (if now == arrives {
-        place.count == hold.at and place.resumes == now + settled_length(hold, now, holds, aim)
-      })
-  } else {
-    place == coast(count, resumes, now)
-  }
+proof fn walk_to_next_hold(count: Int, resumes: Int, holds: [Hold], aim: Int?, now: Int) {
+  claim coasts_to_next_hold(count, resumes, holds, aim, now)
 
   if holds.size > 0 { walk_to_next_hold(count, resumes, holds[1..], aim, now) }
 }
@@ -486,9 +490,7 @@ proof fn walk_keeps_liftoff(count: Int, resumes: Int, holds: [Hold], aim: Int?, 
 
   if holds.first() is some(hold) {
     walk_keeps_liftoff(count, resumes, holds[1..], aim, now)
-    arrives = resumes + hold.at - count
-    ends = arrives + settled_length(hold, arrives, holds[1..], aim)
-    walk_keeps_liftoff(hold.at, ends, holds[1..], aim, now)
+    walk_keeps_liftoff(hold.at, first_hold_ends(count, resumes, holds, aim), holds[1..], aim, now)
     first_hold_keeps_liftoff(count, resumes, holds, aim)
   }
 }
@@ -500,13 +502,12 @@ proof fn first_hold_keeps_liftoff(count: Int, resumes: Int, holds: [Hold], aim: 
 
   spec hold = holds[0]
   spec later = holds[1..]
-  spec arrives = resumes + hold.at - count
 
   claim projected_liftoff(count, resumes, holds, aim)
     == if hold.at <= count {
       projected_liftoff(count, resumes, later, aim)
     } else {
-      projected_liftoff(hold.at, arrives + settled_length(hold, arrives, later, aim), later, aim)
+      projected_liftoff(hold.at, first_hold_ends(count, resumes, holds, aim), later, aim)
     }
 
   extents_are_in_order(hold.at, later)
