@@ -2,7 +2,7 @@
 // worked out from where it last stood, so it can't drift, and it runs on while the server is down.
 must not panic
 
-part countdown_proofs
+part countdown_promises, countdown_proofs, countdown_spec
 
 import server/store
 import ./refusal { Refusal }
