@@ -17,16 +17,16 @@ None.
 
 ## Other rules
 ### The count
-- A data folder has one count, and `start` works once. The count can never be moved forward. For another launch, recycle to a milestone or use a new folder.
+- The count can never be moved forward. For another launch, recycle to a milestone or use a new folder.
 - Only a milestone can be given before `start`. Naming one again moves it, and names are case-sensitive.
 - The count doesn't stop by itself when liftoff would miss every window. The director decides.
-- At zero the count runs on as T+. It can't be held then, but it can be recycled, as after a misfire.
+- At zero the count runs on as T+. It can still be recycled, as after a misfire.
 - The count runs on while the server is down, and planned holds begin and end on time.
 
 ### Holds and the aim
 - A `hold` or a `resume` takes the place of what's left of the current hold, even beyond a flexible hold's limits.
 - After a recycle, a planned hold at the milestone itself doesn't apply again, since the count is already holding there.
-- There can be 100 planned holds, fixed and flexible together, including those passed. Planning another at the same count replaces it.
+- The limit of 100 planned holds is for fixed and flexible ones together, including those passed. Planning another at the same count replaces it.
 - Once the count has reached a flexible hold, no `aim`, `plan` or `cancel` changes its length, even in the same millisecond.
 - With no aim, the margins and `can_meet` take later holds at their LENGTH, even if a shorter one would meet a window.
 - An aim is accepted even if it's out of reach. It stays set once its time has passed, and after liftoff, when `aim none` is refused too.

@@ -1,81 +1,117 @@
 # Countdown time server
 
-A UDP time server for a launch countdown. Displays ask it for the count, whether it's running and what changes next. The director plans holds, calls surprise ones, aims at a liftoff time and returns the count to a milestone. Every sample says whether liftoff is in an open window, and how much longer the hold can last. A schedule gives the times of every hold that's ahead. A liftoff that misses every window is flagged in every reply that gives it. The whole history is saved, so any past instant can be looked up.
+This UDP server keeps the displays around a launch range on one countdown. A display asks it for a *sample*, which gives the count, its next change, whether liftoff is in an open window, and how much longer a hold can last. The director uses the console to plan holds, call surprise ones, aim at a liftoff time and return the count to a milestone. The whole history is saved, so any past instant can be looked up.
 
-## Running it
-Build the server and the director's console, and start the server. It keeps its history in `--data`, which is `data` by default.
+## Run a count
+This example needs bash and GNU `date`. Build both programs, and start the server in a new data folder:
 
     stet build && stet build src/console
     export DIRECTOR_KEY='replace this with a long random secret'
-    tmp/main --listen 127.0.0.1:9123 &
-
-**Keep the data on a volume that nothing else writes to.** If another program fills the disk, the count may soon be impossible to hold, as under A full disk.
-
-After the first run, set `DATA_THERE=1`. The server then refuses to start if its history is missing, where a mistyped `--data` would otherwise begin an empty one.
-
-The server can't tell a fast clock from a long stop, and its time never goes back. So if the machine's clock is more than 30 minutes (give or take 10 seconds) after the latest time that the folder has told anyone, it refuses to start. It prints both times, changes nothing and exits with 5. A server that sat unasked counts as stopped, and a folder that has told no time always starts. Correct the clock, or if it's right, read the present time from **another** clock and pass that:
-
-    tmp/main --listen 127.0.0.1:9123 --confirm-time 2040-01-08T14:00:00Z &
-
-If that's within 5 minutes of the machine's clock, the server starts on the machine's time, and the count has run on through the gap. Otherwise it refuses again. With no long gap the time is ignored, but one that can't be read always exits with 2. **A clock that's fast by less than 30 minutes isn't caught. Nor is one that's slow by less than the length of the stop,** so the server then has `clock=ok`, and may show a window as open that has really been lost.
-
-Set up a count and run it:
-
+    tmp/main --listen 127.0.0.1:9123 --data "$(mktemp -d)" &
     console() { tmp/console --server 127.0.0.1:9123 "$@"; }
-    console start T-00:10:00
-    console milestone top T-00:10:00
-    console plan T-00:04:00 00:02:00
-    console windows 2040-01-08T15:00:00Z/2040-01-08T15:30:00Z
-    console resume
-    console hold
-    console recycle top
-    console resume 2040-01-08T14:50:00Z
-    console sample
-    console schedule
 
-The console exits with 1 if the server says no, 2 for a bad command line, 3 if it couldn't get through, and 4 if an order may or may not have been carried out. Only orders need the key.
+Start an hour's count with two planned holds, of 10 and 15 minutes. Both are *flexible*, so each also has a shortest and a longest length. The window is open from 80 to 100 minutes after you begin.
 
-If another client's order gets in ahead of a `hold`, the console gives the hold again at once, as a new order, whatever the other was. It goes on until it gets an answer other than `out_of_turn`, but sends no new order once it has run for 5 seconds. It reports only the last outcome, and the hold is carried out at most once. Any other command exits with 1 on `out_of_turn`, so that the director can look again first.
-
-If a `status` that the console reads for an order has `clock=off`, it prints one line with `clock=off` on standard error, once for each run. It still gives the order, with the same output and exit code. The order then goes by a time that isn't the machine's, so the restart that corrects it may move the count.
-
-### Flying to an aim
-A flexible hold has a usual length, a shortest and a longest. With an aim, it stretches or shrinks to put liftoff on that time. In a new folder, before noon:
-
+    began=$(date +%s)
+    minute() { date -u -d "@$((began + $1 * 60))" +%FT%TZ; }
     console start T-01:00:00
+    console milestone top T-01:00:00
     console plan T-00:20:00 00:10:00 00:02:00 00:20:00
     console plan T-00:04:00 00:15:00 00:05:00 00:30:00
-    console windows 2040-01-08T13:20:00Z/2040-01-08T13:40:00Z
-    console resume 2040-01-08T12:00:00Z
-    console aim 2040-01-08T13:30:00Z
+    console windows "$(minute 80)/$(minute 100)"
+    console resume
+    console sample
 
-Liftoff would have been at 13:25. Now the first hold is to take 15 minutes, and a sample has `liftoff` at 13:30, with 23 minutes of `slack`. Then something goes wrong:
+The sample looks like this, with your own times:
 
-    console hold         # at 12:10
-    console sample       # at 12:20: liftoff is still 13:30, and slack is 13 minutes
-    console resume aim   # at 12:20: the count runs at once
+    time=2027-01-09T07:20:53.402Z
+    count=T-00:59:59.999
+    state=running
+    next=hold@2027-01-09T08:00:53.401Z
+    liftoff=2027-01-09T08:45:53.401Z
+    in_window=yes
+    can_meet=yes
+    window=2027-01-09T08:40:52.000Z/2027-01-09T09:00:52.000Z
+    hold_min=00:00:00.000
+    hold_max=00:14:58.599
+    hold_last=00:14:58.599
+    clock=ok
 
-The first hold shrinks to 5 minutes, from 12:50. The second keeps its 15, from 13:11, and liftoff is at 13:30.
+Liftoff is 85 minutes away, so a surprise hold could last about 15 minutes. Now aim at minute 90, and then stop the count:
 
-A hold's length is settled when the count reaches it. It takes the length within its limits that would put liftoff nearest the aim if every later hold lasted its usual length. So earlier holds give first, and later ones are kept in reserve. The holds follow the aim even if it's outside every window, and that liftoff is flagged.
+    console aim "$(minute 90)"
+    console schedule      # The first hold has stretched to about 15 minutes.
+    console hold
+    console sample        # Liftoff is still on the aim, with about 23 minutes of slack.
+    console resume aim    # The count waits about 5 minutes, and the holds last 10 and 15 again.
+    console recycle top   # The count holds at T-01:00:00, with no aim.
+    kill $!               # This stops the server.
+
+A flexible hold's length is settled when the count reaches it. It takes the length, within its limits, that would put liftoff nearest the aim if every later hold lasted its usual length. So earlier holds give first. The holds follow the aim even if it's outside every window, and that liftoff is flagged.
+
+## The console
+The console takes `sample`, `schedule`, `status`, `at TIME`, or one of these orders. Only orders need the key. Times are RFC 3339, to the millisecond. A length is `HH:MM:SS` or `HH:MM:SS.mmm`, and a count is a length after `T-` or `T+`.
+
+| Order | What it does |
+|-|-|
+| `start COUNT` | It sets the first count, and holds there. |
+| `windows OPENS/CLOSES …` | It replaces the windows, which mustn't overlap. Both ends count as open. |
+| `plan COUNT LENGTH`, `cancel COUNT` | These add and remove a planned hold that's still ahead. |
+| `plan COUNT LENGTH SHORTEST LONGEST` | It adds a flexible hold, with SHORTEST ≤ LENGTH ≤ LONGEST. With no aim, that lasts LENGTH. |
+| `aim TIME`, `aim none` | These set and drop the aim. A hold that's under way still ends when it would have. |
+| `hold` | It holds the count until it's resumed. |
+| `resume`, `resume TIME` | These end the current hold, now or at that time. |
+| `resume aim` | It ends the hold when that puts liftoff on the aim with every later hold at its LENGTH, or now if that time has passed. |
+| `milestone NAME COUNT` | It names a count. A name is one word of at most 64 bytes. |
+| `recycle NAME` | It returns the count to that earlier milestone, holds there and drops the aim. |
+
+The console exits with 1 if the server says no, 2 for a bad command line, 3 if it couldn't get through, and 4 if an order may or may not have been carried out.
+
+If another client's order gets in ahead of a `hold`, whatever it was, the console gives the hold again as a new order. It sends no new order once it has run for 5 seconds, and reports only the last outcome. Any other command exits with 1 on `out_of_turn`, so that the director can look again first.
+
+If the server has `clock=off`, the console warns once on standard error, and still gives the order. That order goes by a time that isn't the machine's, so the restart that corrects it may move the count.
+
+## Run it on a range
+**Keep the server on the range's own network,** since replies aren't signed and anyone who can reach the port may read the count. **Give each server its own key,** of at least 16 bytes, or an order for one can be copied to another.
+
+The history is kept in `--data`, which is `data` by default. After the first run, set `DATA_THERE=1`. The server then refuses to start if its history is missing, where a mistyped `--data` would otherwise begin an empty one.
+
+As it starts, the server logs that it knows of no backup. That's a reminder from Stet's store, and doesn't affect the count. Set `BACKUP_SENT` to the folder where the backup tool from `stet deploy backup` writes its receipts, or to `none` if you need no backup.
+
+### A full disk
+**Keep the data on a volume that nothing else writes to.** On a disk that has just filled, samples, schedules, `hold`, `resume`, `recycle` and `aim` go on for a while with any plan, by using the store's spare room of about 1 MB. Other orders may get `unavailable`, and then change nothing.
+
+**If another program takes whatever space comes free, that can last under a minute.** Once the room is gone, every request that needs a save gets `unavailable` until space is freed. That includes samples and `hold`, and the count runs on.
+
+### A start after a long stop
+The server can't tell a fast clock from a long stop, and its time never goes back. So it refuses to start if the machine's clock is more than 30 minutes (give or take 10 seconds) after the latest time that the folder has told anyone. A server that sat unasked counts as stopped, and a folder that has told no time always starts.
+
+A refused start prints both times and exits with 5. It leaves the count and its history as they were, though opening an earlier release's folder does write to it.
+
+Correct the clock, or if it's right, read the present time from **another** clock and pass that as `--confirm-time TIME`. If the two are within 5 minutes, the server starts on the machine's time, and the count has run on through the gap. Otherwise it refuses again. With no long gap the flag is ignored, but a time that can't be read always exits with 2.
+
+**A clock that's fast by less than 30 minutes isn't caught. Nor is one that's slow by less than the length of the stop.** The server then has `clock=ok`, and may show a window as open that has really been lost.
 
 ## The protocol
-A request is one datagram of text, `VERB TAG ARGUMENTS`, **padded with spaces to at least 512 bytes**, and at most 8,192. A long schedule needs more than 512, as below. The tag is any 1 to 32 visible ASCII characters. The reply is `ok TAG name=value …` or `error TAG REASON`. If none comes, ask again. In bash:
+A request is one datagram of text, `VERB TAG ARGUMENTS`, **padded with spaces to at least 512 bytes**, and at most 8,192. The tag is any 1 to 32 visible ASCII characters. The reply is `ok TAG name=value …` or `error TAG REASON`. If none comes, ask again. With the server running, bash can ask it like this:
 
     exec 3<> /dev/udp/127.0.0.1/9123
     printf '%-512s' 'sample 1' >&3
     head -n 1 <&3
+    printf '%-8192s' 'schedule 2' | dd bs=8192 iflag=fullblock status=none >&3
+    head -n 1 <&3
 
-Times are RFC 3339, to the millisecond. A length is `HH:MM:SS` or `HH:MM:SS.mmm`, and a count is a length after `T-` or `T+`.
+Without `dd`, bash's `printf` would split the long request into two datagrams.
 
 | Request | Answer |
 |-|-|
-| `sample TAG` | The fields below |
+| `sample TAG` | The present sample |
 | `at TAG TIME` | The sample for a past instant, without `clock` |
-| `schedule TAG` | The holds that are ahead, as under Schedules |
+| `schedule TAG` | The holds that are ahead |
 | `status TAG` | `time`, `next_order` and `clock` |
 | `order TAG NUMBER ISSUED COMMAND SIGNATURE` | The `time` at which the order took effect |
 
+### Samples
 | Field | Meaning |
 |-|-|
 | `time` | The instant described, which is between the request and the reply. Ignore a sample that's older than one you have |
@@ -83,129 +119,79 @@ Times are RFC 3339, to the millisecond. A length is `HH:MM:SS` or `HH:MM:SS.mmm`
 | `next` | `hold@TIME`, `resume@TIME`, `liftoff@TIME` or `none` |
 | `liftoff` | The projected liftoff. In a hold with no set end, it's as if the count resumed now |
 | `in_window` | `yes` if that liftoff is in a window, and otherwise `no` |
-| `can_meet` | `yes` if some length of the current hold puts liftoff in a window |
+| `can_meet` | `yes` if some length of the current hold puts liftoff in a window. After liftoff, whether it was in one |
 | `window` | `OPENS/CLOSES` of the window that liftoff is in, or else the next one, or else the last |
 | `hold_min`, `hold_max` | How much longer the hold must last, and can last, to meet that window |
 | `hold_last` | How much longer it can last before the last window is lost |
 | `aim` | The aim's time. This and `slack` are only there while an aim is set |
 | `slack` | How much longer the hold can last before liftoff is after the aim. It's `none` if that's too late already, and after liftoff |
-| `clock` | `off` if the server's time is over 250 ms from its machine's, and otherwise `ok` |
+| `clock` | `off` if the server's time is over 250 ms from its machine's, and otherwise `ok`. Every time in a reply is by the server's |
 
-`next`, `liftoff` and the margins follow the lengths that flexible holds will really take, under the present aim. While the count runs, the margins and `slack` are for a hold called now. `window` and the margins are `none` if no window can be met, and after liftoff.
+The three `hold_` fields are the *margins*. They and `window` are `none` if no window can be met, and after liftoff. The margins and `slack` are measured from the sample's `time`. While the count runs, they're for a hold that's called at any time before `next`, and are measured from its start. Samples and schedules follow the lengths that flexible holds will really take, under the present aim.
 
 ### Schedules
-`schedule` needs no key, takes no argument and changes nothing. Before `start`, it gets `not_started`. At 12:05, `console schedule` prints this for the count that's flown to an aim above:
+A schedule has `time`, the number of `holds` ahead, and then `hold1`, `hold2` and so on, soonest first, each as `COUNT/BEGINS/ENDS`. It ends with a sample's `liftoff`, `in_window` and `clock`.
 
-    time=2040-01-08T12:05:00.000Z
-    holds=2
-    hold1=T-00:20:00.000/2040-01-08T12:40:00.000Z/2040-01-08T12:55:00.000Z
-    hold2=T-00:04:00.000/2040-01-08T13:11:00.000Z/2040-01-08T13:26:00.000Z
-    liftoff=2040-01-08T13:30:00.000Z
-    in_window=yes
-    clock=ok
+A hold that's under way isn't listed, and a sample's `next` gives its end. After a recycle, the holds after the milestone are ahead again. In a hold with no set end, the times aren't a promise, but are as if the count resumed now.
 
-| Field | Meaning |
-|-|-|
-| `time` | The instant described, as in a sample |
-| `holds` | The number of planned holds that are ahead, which may be 0 |
-| `hold1`, `hold2`, … | Each of them, soonest first, as `COUNT/BEGINS/ENDS`: the count at which it stops, the time when it stops, and the time when it runs again |
-| `liftoff`, `in_window` | The ones that a sample for that instant has |
-| `clock` | As in a sample. If it's `off`, the times above are by the server's clock, and not its machine's |
-
-A hold is ahead if the count has yet to reach it. So one that's under way isn't listed, and a sample's `next` gives its end. After a recycle, those after the milestone are ahead again. The times follow the lengths that the holds will really take, under the present aim. In a hold with no set end, they're as if the count resumed now.
-
-No reply is larger than its request, and a schedule is never cut to fit, so one that's too long gets `short`. **Pad the request to 8,192 bytes, which is enough for any plan,** as the console does, and have room for a reply of that size. To send less, allow 135 bytes and 75 for each hold. The usual 512 is always enough for five.
+No reply is larger than its request, and a schedule is never cut to fit. **Pad the request to 8,192 bytes, which is enough for any plan,** and have room for a reply of that size. To send less, allow 135 bytes and 75 for each hold. The usual 512 is always enough for five.
 
 ### Orders
-`NUMBER` and `ISSUED` are the `next_order` and `time` of a `status` from the last 5 seconds. `SIGNATURE` is the HMAC-SHA-256 of `NUMBER ISSUED COMMAND`, with one space between words, under `DIRECTOR_KEY`, in hex. It's always safe to send the same order again, so do that after `unavailable` or no reply. Large requests can crowd out an order while the server is stalled, as in a slow save, so **every client has to send its order again until it's answered.**
+`NUMBER` and `ISSUED` are the `next_order` and `time` of a `status` from the last 5 seconds. `SIGNATURE` is the HMAC-SHA-256 of `NUMBER ISSUED COMMAND`, with one space between words, under `DIRECTOR_KEY`, in hex. A key that begins with `hex:` or `base64:` is decoded, so sign with those bytes, since signing with its text gets `forbidden`.
 
-| Command | Effect |
+It's always safe to send the same order again. Large requests can crowd out an order while the server is stalled, as in a slow save, so **every client has to send its order again until it gets an answer other than `unavailable`.**
+
+### Errors
+| Reason | What went wrong |
 |-|-|
-| `start COUNT` | Sets the first count, and holds there |
-| `windows OPENS/CLOSES …` | Replaces the windows. Both ends count as open, and windows mustn't overlap |
-| `plan COUNT LENGTH`, `cancel COUNT` | Adds or removes a planned hold that's still ahead |
-| `plan COUNT LENGTH SHORTEST LONGEST` | Adds a flexible hold, with SHORTEST ≤ LENGTH ≤ LONGEST. With no aim, it lasts LENGTH |
-| `aim TIME`, `aim none` | Sets or drops the aim. A hold that's under way still ends when it would have |
-| `hold` | Holds the count until it's resumed |
-| `resume`, `resume TIME` | Ends the current hold, now or at that time |
-| `resume aim` | Ends it at the time that puts liftoff on the aim with every later hold at its LENGTH, or now if that has passed. It's refused if `slack` is `none` |
-| `milestone NAME COUNT` | Names a count |
-| `recycle NAME` | Returns the count to that earlier milestone, holds there and drops the aim |
+| `short` | The request is under 512 bytes, or smaller than its schedule. |
+| `malformed` | The arguments can't be read, or are outside their limits. |
+| `forbidden` | The order isn't signed with the director's key. |
+| `unavailable` | The server couldn't save to its disk. |
+| `future` | The instant for `at` hasn't come. |
+| `not_started` | There was no count at that instant. |
+| `out_of_turn` | The order's number isn't the next one. |
+| `expired` | The order wasn't issued in the last 5 seconds. |
+| `already_started` | The folder has a count already. |
+| `lifted_off` | The count has reached zero, so it can't be held or aimed. |
+| `not_holding` | There's no hold to end. |
+| `in_the_past` | The hold's end or the aim is before now. |
+| `already_passed` | The count has already reached that planned hold's COUNT. |
+| `no_such_hold` | No hold is planned at that count. |
+| `too_many_holds` | The plan has 100 holds already. |
+| `no_such_milestone` | No milestone has that name. |
+| `not_earlier` | The milestone isn't earlier than the count. |
+| `no_aim` | There's no aim for `resume aim` to meet. |
+| `out_of_reach` | It's too late for `resume aim`, since `slack` is `none`. |
 
-The reasons for an error are listed in src/protocol.stet and src/refusal.stet, and NOTES.md has the finer rules. Replies aren't signed, and anyone who can reach the port may read the count, so keep it on the range's own network. Give each server its own key, or an order for one can be copied to another.
+NOTES.md has the finer rules.
 
-### A full disk
-On a disk that has just filled, samples, schedules, `hold`, `resume`, `recycle` and `aim` go on for a while with any plan, by using the store's spare room of about 1 MB. Other orders may get `unavailable`, and then change nothing.
+## What's proved
+The proofs cover every plan, order and instant. They take the word of the libraries, including the store that saves the history, and say nothing of a request that panics, which gets no reply. Nothing proves that the server's clock is right. Each promise about what the count will do supposes that the director gives no other order first.
 
-**If another program takes whatever space comes free, that can last under a minute.** Once the room is used up or taken, every request that needs a save gets `unavailable` until space is freed. That includes samples and `hold`, and the count runs on. So keep the data on a volume that nothing else writes to.
+- **The count** stays exactly still during a hold, and otherwise moves one millisecond each millisecond. It stops at each planned hold and nowhere else, stops and starts just when `next` says, and reaches zero at the projected liftoff. No order makes it jump, except back into a hold.
+- **A planned hold** lasts just its LENGTH, unless it's flexible and there's an aim. It then takes the length that's described above, and liftoff is as near the aim as the limits allow. `resume aim` puts liftoff exactly on the aim, unless it's refused.
+- **A liftoff outside every window is flagged** with `in_window=no` in each sample and schedule, and no other liftoff is.
+- **The margins are exact,** as are `can_meet`, `window` and `slack`. So ending a hold between `hold_min` and `hold_max` puts liftoff in `window`, and ending it after `hold_last` gets it flagged. Liftoff is after the aim exactly when the hold outlasts `slack`, or that's `none`.
+- **A schedule** is for the present instant, and has every hold ahead, no other, and a sample's liftoff. The count keeps to its times. In a hold with no set end, those and the liftoff are the ones that `resume` would give now.
+- **An order,** once it's been read and if the disk works, is carried out when it's in turn and in time, unless one of the reasons above applies. It does what its table says and nothing else. A refused one leaves the countdown as it was, and a repeated one gets its first answer and changes nothing. `hold`, `resume`, `recycle` and `aim` add no copy of the plan to the history.
+- **Only a signed order is carried out,** and it's only confirmed once the store has saved it. The server uses the key for nothing but the library's check of a signature.
+- **The console** signs a second order in a run only for a `hold`, and only if every one before it got `out_of_turn`.
+- **The past keeps its samples** through any later orders and restarts, whatever the machine's clock reads, and nothing edits the saved history or an order's outcome. An instant is only told once the server has saved a *reservation* that covers it, which is the earliest time that a restart may begin from. This supposes that requests are handled one at a time, and that a restart finds all that was saved. It won't if the history is cut short after a crash, or an older copy is restored.
+- **The server's time** never goes back. Between restarts it keeps pace with the machine's steady clock, which setting the date doesn't move, except that each order takes a millisecond of its own.
+- **A start** is refused for its time exactly when the clock is over 30 minutes past a saved reservation, and isn't confirmed to within 5 minutes.
+- **Every sample of the present, schedule and status ends with `clock`.** Whether that's rightly `off` or `ok` is only tested.
 
-## How sure it is
-### Proved
-The proofs cover every plan, order and instant. They take the word of the libraries, including the store that saves the history, and say nothing of a request that panics, which gets no reply. All times are by the server's own clock, and nothing proves that it's right. Each promise about what the count will do supposes that the director gives no other order first.
+Two rules are checked on every call. A request gets at most one reply, which isn't sent if it's larger than the request. The store refuses a row of the history that isn't after all the others.
 
-**The count**
-- It stays exactly still during a hold, and otherwise moves one millisecond each millisecond.
-- A running count stops at each planned hold, and nowhere else. A fixed hold lasts just its length, and so does a flexible one if there's no aim. With an aim, a flexible hold stays within its limits.
-- It stops and starts just when `next` says, and reaches zero at the projected liftoff. In a hold with no set end, that liftoff is the one that `resume` would give now.
-- No order makes it jump, except back into a hold.
-
-**The aim**
-- Liftoff is as near to the aim as the limits of the holds ahead allow. So it's exactly on the aim if they allow that.
-- Each flexible hold takes the length, within its limits, that would put liftoff nearest the aim if every later hold lasted its LENGTH.
-- Ending a hold within `slack` puts liftoff no later than the aim. Ending it later, or at any time if `slack` is `none`, puts liftoff after the aim.
-- `resume aim` puts liftoff exactly on the aim, unless it's refused.
-- `aim` changes neither the count nor `next`. A recycle drops the aim, and every order but those two keeps it.
-
-**The schedule**
-- It has every planned hold that the count has yet to reach, soonest first, and no other.
-- The count stands at each listed hold's COUNT from BEGINS until ENDS. It runs at all other times, once any hold that's under way has ended.
-- In a hold with no set end, those times aren't a promise. They're the ones that `resume` would give now.
-- It's for the present instant, and has the same `liftoff` and `in_window` as a sample for that instant.
-- It ends with `clock`, as do the answers to `sample` and `status`. Whether that's rightly `off` or `ok` is only tested.
-
-**The windows**
-- A sample, past or present, or a schedule has `in_window=no` if its liftoff is outside every window, and otherwise `in_window=yes`.
-- `window` is the one that liftoff is in, or else the next, or else the last. `hold_min` and `hold_max` are the shortest and longest holds that meet it, and `hold_last` is the longest that meets any.
-- `can_meet` is `yes` exactly when some length of the current hold, or of one called now, meets a window. After liftoff, it says whether liftoff was in one.
-- Ending a hold between `hold_min` and `hold_max` puts liftoff in `window`, and ending it after `hold_last` gets it flagged, with or without an aim.
-- Those margins, and `slack`, are measured from the sample's `time`. If the count was running, they're good for a hold that's called at any time before `next`, and are measured from the start of that hold.
-
-**Orders,** once they've been read, and if the disk works
-- One that has the next number, and was issued in the last 5 seconds, is carried out unless there's a reason to refuse it. Then it gets that reason. src/state_spec.stet says when each applies.
-- It does what the table of commands says, and nothing else. So `windows` and `milestone` leave the count alone, and `plan` and `cancel` keep every hold but the one that they name.
-- `hold`, `resume`, `recycle` and `aim` add only the count and the aim to the history, and no copy of the plan.
-- A refused order leaves the count, the aim, the planned holds, the windows and the milestones as they were. A repeated one gets its first answer, and like one that's late or out of turn, changes nothing.
-- An order is only carried out if the signature of all its words has passed the library's check, and only confirmed once the store has saved it. The server has no other use for the key, so it can't give away a signature.
-
-**The console**
-- It never signs a second order in a run, except for a `hold`, and then only if it read `out_of_turn` as the answer to every one before.
-
-**The past**
-
-As it runs, the server saves a *reservation*, which is the earliest time that its clock may start from after a restart.
-- A sample or a schedule follows the orders that had taken effect by its instant, and no others. Nothing edits the history that's been saved, or an order's outcome.
-- Neither is given for an instant until the server's clock has reached it, and a saved reservation covers it.
-- Such an instant keeps its sample through any number of later orders and restarts, whatever the machine's clock reads. That supposes that requests are handled one at a time, and that a restart finds all that was saved, which are both only tested. It won't find it all if the history is cut short after a crash, or an older copy is restored.
-- The server's time never goes back. Between restarts, it keeps pace with the machine's steady clock, which setting the date doesn't move, except that each order takes a millisecond of its own.
-
-**Startup**
-- The server never starts with its clock more than 30 minutes past the folder's last reservation, unless that time is within 5 minutes of the confirmed one, or the folder has no reservation.
-- No other start is refused for its time, and the check itself saves nothing.
-
-### Checked as it runs
-- A request gets at most one reply, and one that's larger than the request isn't sent.
-- The store refuses a row of the history that isn't after all the others.
-
-### Only tested
-- That requests are handled one at a time, and that what's saved survives. The past and a confirmed order both depend on these, so they're tested with displays racing the director, crashes, power cuts, a failing disk and a clock that's set back.
-- Reading requests, and writing replies, apart from `in_window` in a sample's or a schedule's text. Generated orders and samples are written and read back.
-- That a schedule's text has every hold, that the longest fits in the largest request, and that one that doesn't fit gets `short`.
-- The few lines that join the proved parts: passing an order's change on to the store, and putting a sample's or a schedule's text, or an order's outcome, in the reply.
-- That a request gets a reply at all, and for the instant that it asked about.
-- That a wrong signature fails the check, and that a stranger gets the same replies under two keys.
-- That samples and a hold get through on a slow disk. That they, `resume`, `recycle` and `aim` get through on one that has just filled up, with plans of every size, if nothing else writes to it.
-- That folders from both earlier releases open, with the same past and the same answers to repeated orders.
-- That a burst of orders on a fast disk doesn't push the server's time ahead.
-- That the reservation is within 10 seconds of the latest time that was told, reading `--confirm-time`, and a refusal's exit code and message.
-- That the server's time is set from the machine's at startup, and when `clock` is `off`.
-- The rest of the console. That a `hold` is tried for 5 seconds and carried out at most once, and that the exit code is true, are tested with rival orders, lost and repeated datagrams and power cuts. Its warning is tested with a clock that goes off at any point.
+## What's only tested
+`stet prove` checks the proofs, and `stet test --scripts` runs the tests. These things have tests and no proof:
+- Requests are handled one at a time, and what's saved survives. The past and a confirmed order depend on both, so they're tested with racing displays, crashes, power cuts, a failing disk and a clock that's set back.
+- Requests are read and replies are written correctly, apart from `in_window`, which is proved. A schedule's text has every hold, the longest fits in the largest request, and one that doesn't fit gets `short`.
+- A request gets a reply at all, and for the instant that it asked about. The few lines that join the proved parts pass an order's change on to the store, and put the answer in the reply.
+- A wrong signature fails the check, and a stranger gets the same replies under two keys.
+- Samples and a hold get through on a slow disk. They, `resume`, `recycle` and `aim` get through on one that has just filled, if nothing else writes to it.
+- Folders from both earlier layouts open, with the same past and the same answers to repeated orders.
+- The server's time is set from the machine's at startup, a burst of orders doesn't push it ahead, and the reservation is within 10 seconds of the latest time that was told.
+- `--confirm-time` is read correctly, and a refused start has the right message and exit code.
+- The console tries a `hold` for 5 seconds, has it carried out at most once, exits with a true code and warns of `clock=off`. That's tested with rival orders, lost and repeated datagrams and power cuts.
